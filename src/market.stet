@@ -1,0 +1,78 @@
+// Quotes, the trades that they lead to, and everyone's accounts.
+import ./bridge { Load, Seat, max_load, min_load }
+
+pub type Points = Decimal(1)
+
+// A price is something that a ticket could turn out to pay.
+pub type Price = Points where points(min_load) <= it <= points(max_load)
+
+pub fn points(coins: Int) -> Points { Points.units(10 * coins) }
+
+// The quoter offers each other bettor one ticket at the ask, and offers to buy one at the bid.
+pub data Quote { quoter: Seat, price: Price }
+
+pub fn Quote.bid(self) -> Points { @price - 0.5 }
+pub fn Quote.ask(self) -> Points { @price + 0.5 }
+
+pub type Answer = buy | sell | pass
+
+// A quote, and each seat's answer to it.
+pub data Turn { quote: Quote, answers: [Answer; 4] } where answers[quote.quoter] == :pass
+
+// Both start at zero. A bettor may sell tickets that they don't have, and then owes the payout.
+pub data Account { tickets: Int = 0, cash: Points = 0 }
+
+pub type Ledger { pub readonly accounts: [Account; 4] }
+  // Tickets and points only ever change hands.
+  claim @accounts.sum(account => account.tickets) == 0
+  claim @accounts.sum(account => account.cash.units) == 0
+
+pub fn Ledger.new() -> Ledger { Ledger { accounts: [Account {}; 4] } }
+
+// Says that an account changed by just what its owner's answer asked for.
+pub spec fn is_filled(was: Account, now: Account, answer: Answer, price: Price) -> Bool {
+  match answer {
+    :buy => now.tickets == was.tickets + 1 and now.cash.units == was.cash.units - price.units - 5
+    :sell => now.tickets == was.tickets - 1 and now.cash.units == was.cash.units + price.units - 5
+    :pass => now == was
+  }
+}
+
+pub fn Ledger.record(edit self, turn: Turn) {
+  // The quoter takes the other side of each trade, since the totals stay at zero.
+  claim every seat in 0..4 {
+    if seat != turn.quote.quoter {
+      is_filled((old @accounts)[seat], @accounts[seat], turn.answers[seat], turn.quote.price)
+    }
+  }
+
+  quote = turn.quote
+  for seat, answer in turn.answers {
+    match answer {
+      :buy => @transfer(buyer: seat, seller: quote.quoter, price: quote.ask())
+      :sell => @transfer(buyer: quote.quoter, seller: seat, price: quote.bid())
+      :pass => {}
+    }
+  }
+}
+
+fn Ledger.transfer(edit self, buyer: Seat, seller: Seat, price: Points) {
+  @accounts[buyer].tickets += 1
+  @accounts[buyer].cash -= price
+  @accounts[seller].tickets -= 1
+  @accounts[seller].cash += price
+}
+
+// Returns each seat's profit, once it's known how many coins the bridge held.
+pub fn Ledger.profits(self, held: Load) -> List<Points> {
+  // A ticket pays one point for each coin.
+  claim result.size == 4
+  claim every seat, account in @accounts {
+    result[seat].units == account.cash.units + 10 * held * account.tickets
+  }
+
+  // Profits and losses add up to exactly zero.
+  claim result.sum(profit => profit.units) == 0
+
+  @accounts.map(account => account.cash + points(held) * account.tickets)
+}
