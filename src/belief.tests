@@ -1,0 +1,71 @@
+import ./bridge { Bridge }
+
+type ThreeSpans = [Span; 3]
+
+// Makes a belief in which each seat has one of three spans, with chances of 1/2, 1/3 and 1/6.
+fn narrow_belief(candidates: [ThreeSpans; 4], coins: Load) -> Belief {
+  var chances = List.filled(4, List.filled(all_spans.size, 0.0))
+  for seat, spans in candidates {
+    for rank, span in spans {
+      at = all_spans.find(span) else panic("every span is listed")
+      chances[seat][at] += F64(3 - rank) / 6.0
+    }
+  }
+
+  Belief { coins, chances }
+}
+
+// Builds every bridge that the candidates allow, and averages the loads of those still standing.
+fn average_load(candidates: [ThreeSpans; 4], coins: Load) -> F64? {
+  var total = 0, weights = 0
+  for choice in 0..81 {
+    var bridge = Bridge { pleats: [1; 12] }, weight = 1
+    for seat in 0..4 {
+      rank = choice / 3.pow(seat) % 3
+      weight *= 3 - rank
+      for i in 0..3 { bridge.pleats[3 * seat + i] = candidates[seat][rank][i] }
+    }
+
+    if bridge.breaking_load() >= coins {
+      total += weight * bridge.breaking_load()
+      weights += weight
+    }
+  }
+
+  if weights == 0 { none } else { F64(total) / F64(weights) }
+}
+
+test "an estimate is the average load of the bridges that are still possible" (
+  others: [ThreeSpans; 4],
+  seat: Seat,
+  span: Span,
+) {
+  var candidates = others
+  candidates[seat] = [span; 3]
+  for coins in min_load..=max_load {
+    estimate = narrow_belief(others, coins).outlook(seat).expected_load(span)
+    average = average_load(candidates, coins) else {
+      expect estimate is none
+      return
+    }
+
+    expect estimate is some(load) and (load - average).abs() < 1e-9
+  }
+}
+
+test "weak pleats lower an estimate, and cap it" {
+  belief = Belief.new()
+  expect belief.estimate(1, [1, 1, 1]) == 3
+  expect belief.estimate(1, [2, 2, 2]) <= 6
+  expect belief.estimate(1, [2, 2, 2]) < belief.estimate(1, [5, 5, 5])
+  expect belief.estimate(1, [5, 5, 5]) < belief.estimate(1, [9, 9, 9])
+}
+
+test "each coin that the bridge survives raises an estimate" {
+  var belief = Belief.new()
+  for coins in 4..=27 {
+    before = belief.estimate(2, [9, 9, 9])
+    belief.see_bridge_hold(coins)
+    expect belief.estimate(2, [9, 9, 9]) >= max(before, market.points(coins))
+  }
+}
