@@ -3,7 +3,7 @@
 // A belief holds no secrets. It gives a chance to each span that each seat might have inspected,
 // and a bettor's own pleats only come in when they ask it for an estimate.
 import ./bridge { Load, Seat, Span, max_load, max_strength, min_load, min_strength }
-import ./market { Points, Price }
+import ./market { Answer, Points, Price, Quote, Turn }
 
 const all_spans = list_spans()
 
@@ -18,8 +18,8 @@ fn list_spans() -> List<Span> {
   spans
 }
 
-// For each seat, `chances` has an item for each of `all_spans`, and they add up to 1. They leave
-// out the bridge's survival, since that ties neighboring spans together.
+// For each seat, `chances` has an item for each of `all_spans`, and they add up to about 1. They
+// leave out the bridge's survival, since that ties neighboring spans together.
 pub type Belief { pub readonly coins: Load, chances: List<List<F64>> }
 
 pub fn Belief.new() -> Belief {
@@ -34,8 +34,59 @@ pub fn Belief.estimate(self, seat: Seat, span: Span) -> Price {
   require span.sum() >= @coins
 
   load = @outlook(seat).expected_load(span) else panic("a span that's strong enough is possible")
-  price = Points.from_float(load, :half_even) else panic("an average of loads is a small number")
-  price
+  Points.from_float(load, :half_even) else panic("an average of loads is a small number")
+}
+
+// A listener's `doubt` is how far, in points, they expect others to stray from an honest estimate.
+pub type Doubt = Points where it > 0
+
+// Favors the spans whose owner would have thought that the quoted price was about right.
+pub fn Belief.hear_quote(edit self, quote: Quote, doubt: Doubt) {
+  @reweigh(quote.quoter, @outlook(quote.quoter), worth => {
+    // This falls off slowly, so that an absurd quote is equally absurd for every span.
+    miss = (to_float(quote.price) - worth) / to_float(doubt)
+    1.0 / (1.0 + miss * miss)
+  })
+}
+
+// Favors the spans whose owners would have bought, sold or passed as they did.
+pub fn Belief.hear_answers(edit self, turn: Turn, doubt: Doubt) {
+  // The answers are given at the same time, so none is read in the light of another.
+  before = copy self
+  for seat, answer in turn.answers {
+    if seat == turn.quote.quoter { continue }
+    @reweigh(seat, before.outlook(seat), worth => chance_of(answer, turn.quote, worth, doubt))
+  }
+}
+
+fn chance_of(answer: Answer, quote: Quote, worth: F64, doubt: Doubt) -> F64 {
+  buys = chance_of_taking((worth - to_float(quote.ask())) / to_float(doubt))
+  sells = chance_of_taking((to_float(quote.bid()) - worth) / to_float(doubt))
+  match answer {
+    :buy => buys
+    :sell => sells
+    :pass => 1.0 - buys - sells
+  }
+}
+
+// Rises smoothly from 0 for a large loss, through a half, to 1 for a large gain.
+fn chance_of_taking(gain: F64) -> F64 { 0.5 + 0.5 * gain / (1.0 + gain * gain).sqrt() }
+
+fn to_float(points: Points) -> F64 { F64(points.units) / 10.0 }
+
+// No amount of talk rules a span out. So if the bridge outlasts all that was said about it, there's
+// still a possible bridge to estimate from.
+const least_chance = 1e-9
+
+// Applies Bayes' rule. `likelihood` says how well an act fits an actor with that estimate.
+fn Belief.reweigh(edit self, seat: Seat, outlook: Outlook, likelihood: fn(F64) -> F64) {
+  edit chances = @chances[seat]
+  for at, span in all_spans {
+    chances[at] *= if outlook.expected_load(span) is some(worth) { likelihood(worth) } else { 0.0 }
+  }
+
+  total = chances.sum()
+  for edit chance in chances { chance = max(chance / total, least_chance) }
 }
 
 // A chance for each pair of neighboring pleats, indexed by their strengths. The first of the pair

@@ -69,3 +69,68 @@ test "each coin that the bridge survives raises an estimate" {
     expect belief.estimate(2, [9, 9, 9]) >= max(before, market.points(coins))
   }
 }
+
+// What seat 3, whose pleats are strong, thinks after hearing a quote from seat 0.
+fn after_quote(price: Price, doubt: Doubt = 1) -> Price {
+  var belief = Belief.new()
+  belief.hear_quote(Quote { quoter: 0, price }, doubt)
+  belief.estimate(3, [9, 9, 9])
+}
+
+test "a quote pulls the others' estimates toward it, and less so if they doubt it" {
+  unmoved = Belief.new().estimate(3, [9, 9, 9])
+  expect after_quote(5) < after_quote(5, doubt: 4) < unmoved < after_quote(11)
+}
+
+test "an absurd quote is ignored" {
+  expect (after_quote(27) - Belief.new().estimate(3, [9, 9, 9])).abs() <= 0.2
+}
+
+test "nobody learns from their own quote" (price: Price, seat: Seat, span: Span) {
+  var belief = Belief.new()
+  belief.hear_quote(Quote { quoter: seat, price }, 1)
+  expect belief.estimate(seat, span) == Belief.new().estimate(seat, span)
+}
+
+fn after_answer(answer: Answer) -> Price {
+  var belief = Belief.new()
+  quote = Quote { quoter: 0, price: 8 }
+  belief.hear_answers(Turn { quote, answers: [:pass, answer, :pass, :pass] }, 1)
+  belief.estimate(3, [9, 9, 9])
+}
+
+test "a sale lowers the others' estimates, and a purchase raises them" {
+  expect after_answer(:sell) < after_answer(:pass) < after_answer(:buy)
+}
+
+test "whatever is said, an estimate stays between the coins held and one's own span" (
+  turns: [Turn; 3],
+  coins: Load,
+  seat: Seat,
+  span: Span,
+) {
+  var belief = Belief.new()
+  for turn in turns {
+    belief.hear_quote(turn.quote, 0.5)
+    belief.hear_answers(turn, 0.5)
+  }
+
+  belief.see_bridge_hold(min(coins, span.sum()))
+  expect market.points(belief.coins) <= belief.estimate(seat, span) <= market.points(span.sum())
+}
+
+test "a belief survives the longest game, with everyone lying all the way" {
+  var belief = Belief.new()
+  for coins in 3..=27 {
+    belief.see_bridge_hold(coins)
+    for quoter in 0..4 {
+      var answers = [Answer.sell; 4]
+      answers[quoter] = :pass
+      quote = Quote { quoter, price: 3 }
+      belief.hear_quote(quote, 0.1)
+      belief.hear_answers(Turn { quote, answers }, 0.1)
+    }
+
+    expect belief.estimate(1, [9, 9, 9]) >= market.points(coins)
+  }
+}
