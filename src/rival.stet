@@ -1,0 +1,65 @@
+// A computer bettor. It's told its own span and what happens in public, and never the bridge.
+import random
+import ./belief { Belief, Doubt }
+import ./bridge { Load, Seat, Span }
+import ./market { Answer, Points, Price, Quote, Turn, points }
+
+// `bluff` is the furthest that its quote strays from its estimate, and `margin` is the gain that a
+// trade has to beat.
+pub table Persona | title: Str | doubt: Doubt | bluff: Points | margin: Points {
+  ada             | "Ada"      | 1.5          | 0             | 0
+  bram            | "Bram"     | 2.5          | 2             | 0
+  cleo            | "Cleo"     | 5            | 0.5           | 0.2
+}
+
+pub type Rival {
+  pub readonly persona: Persona,
+  pub readonly seat: Seat,
+  pub readonly span: Span,
+  bluff_seed: u64,
+  belief: Belief,
+}
+  // Nothing that happens later shows it another pleat.
+  claim every method { @seat == old @seat and @span == old @span }
+
+pub fn Rival.new(persona: Persona, seat: Seat, span: Span, bluff_seed: u64) -> Rival {
+  Rival { persona, seat, span, bluff_seed, belief: Belief.new() }
+}
+
+pub fn Rival.estimate(self) -> Price { @belief.estimate(@seat, @span) }
+
+pub fn Rival.quote(self) -> Quote {
+  // Even a bluff is a price that the ticket could still pay, for all that the rival knows.
+  claim points(@belief.coins) <= result.price <= points(@span.sum())
+  claim result.quoter == @seat
+
+  var rng = random.stream(@bluff_seed, @belief.coins)
+  bluff = Points.units(rng.between(-@persona.bluff.units, @persona.bluff.units))
+  price = (@estimate() + bluff).clamp(points(@belief.coins), points(@span.sum()))
+  Quote { quoter: @seat, price }
+}
+
+// Says that whoever gave this answer expects to gain by it, or else didn't trade.
+pub spec fn pays(answer: Answer, quote: Quote, estimate: Price) -> Bool {
+  match answer {
+    :buy => estimate.units > quote.price.units + 5
+    :sell => estimate.units < quote.price.units - 5
+    :pass => true
+  }
+}
+
+pub fn Rival.answer(self, quote: Quote) -> Answer {
+  claim pays(result, quote, @estimate())
+
+  // It isn't safe by never trading: it takes any gain of more than a fifth of a point.
+  claim if (@estimate().units - quote.price.units).abs() > 7 { result != :pass }
+
+  estimate = @estimate()
+  if estimate - quote.ask() > @persona.margin { return :buy }
+  if quote.bid() - estimate > @persona.margin { return :sell }
+  :pass
+}
+
+pub fn Rival.hear_quote(edit self, quote: Quote) { @belief.hear_quote(quote, @persona.doubt) }
+pub fn Rival.hear_answers(edit self, turn: Turn) { @belief.hear_answers(turn, @persona.doubt) }
+pub fn Rival.see_bridge_hold(edit self, coins: Load) { @belief.see_bridge_hold(coins) }

@@ -1,0 +1,48 @@
+test "a rival buys below its estimate, sells above it, and passes when it would break even" {
+  rival = Rival(:ada, 1, [5, 5, 5], 0)
+  offsets: List<Points> = [-0.6, -0.5, 0, 0.5, 0.6]
+  answers = offsets.map(offset => {
+    rival.answer(Quote { quoter: 0, price: rival.estimate() + offset })
+  })
+
+  expect answers == [:buy, :pass, :pass, :pass, :sell]
+}
+
+test "no talk gets a rival to accept a trade that it knows will lose" (
+  persona: Persona,
+  span: Span,
+  talk: [Turn; 3],
+  coins: Load,
+  quote: Quote,
+) {
+  var rival = Rival(persona, 2, span, 0)
+  for turn in talk {
+    rival.hear_quote(turn.quote)
+    rival.hear_answers(turn)
+  }
+
+  held = min(coins, span.sum())
+  rival.see_bridge_hold(held)
+  rival.hear_quote(quote)
+  match rival.answer(quote) {
+    :buy => expect quote.ask() < points(span.sum())
+    :sell => expect quote.bid() > points(held)
+    :pass => {}
+  }
+}
+
+test "Ada quotes her estimate" (seat: Seat, span: Span, seed: u64) {
+  rival = Rival(:ada, seat, span, seed)
+  expect rival.quote() == Quote { quoter: seat, price: rival.estimate() }
+}
+
+test "Bram bluffs both ways" {
+  var bluffs = List<Points>()
+  for seed in 0..200 {
+    rival = Rival(:bram, 0, [6, 6, 6], u64(seed))
+    bluffs.push(rival.quote().price - rival.estimate())
+  }
+
+  expect bluffs.min() == -Persona.bram.bluff
+  expect bluffs.max() == Persona.bram.bluff
+}
