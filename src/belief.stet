@@ -52,10 +52,10 @@ pub fn Belief.hear_quote(edit self, quote: Quote, doubt: Doubt) {
 // Favors the spans whose owners would have bought, sold or passed as they did.
 pub fn Belief.hear_answers(edit self, turn: Turn, doubt: Doubt) {
   // The answers are given at the same time, so none is read in the light of another.
-  before = copy self
+  outlooks = List.filled_by(4, seat => @outlook(seat))
   for seat, answer in turn.answers {
     if seat == turn.quote.quoter { continue }
-    @reweigh(seat, before.outlook(seat), worth => chance_of(answer, turn.quote, worth, doubt))
+    @reweigh(seat, outlooks[seat], worth => chance_of(answer, turn.quote, worth, doubt))
   }
 }
 

@@ -30,7 +30,7 @@ pub type Ledger { pub readonly accounts: [Account; 4] }
 pub fn Ledger.new() -> Ledger { Ledger { accounts: [Account {}; 4] } }
 
 // Says that an account changed by just what its owner's answer asked for.
-pub spec fn is_filled(was: Account, now: Account, answer: Answer, price: Price) -> Bool {
+spec fn is_filled(was: Account, now: Account, answer: Answer, price: Price) -> Bool {
   match answer {
     :buy => now.tickets == was.tickets + 1 and now.cash.units == was.cash.units - price.units - 5
     :sell => now.tickets == was.tickets - 1 and now.cash.units == was.cash.units + price.units - 5
@@ -38,13 +38,17 @@ pub spec fn is_filled(was: Account, now: Account, answer: Answer, price: Price) 
   }
 }
 
-pub fn Ledger.record(edit self, turn: Turn) {
-  // The quoter takes the other side of each trade, since the totals stay at zero.
-  claim every seat in 0..4 {
+// This leaves out the quoter, who must have taken the other side, since the totals stay at zero.
+pub spec fn is_recorded(was: Ledger, now: Ledger, turn: Turn) -> Bool {
+  every seat in 0..4 {
     if seat != turn.quote.quoter {
-      is_filled((old @accounts)[seat], @accounts[seat], turn.answers[seat], turn.quote.price)
+      is_filled(was.accounts[seat], now.accounts[seat], turn.answers[seat], turn.quote.price)
     }
   }
+}
+
+pub fn Ledger.record(edit self, turn: Turn) {
+  claim is_recorded(old self, self, turn)
 
   quote = turn.quote
   for seat, answer in turn.answers {

@@ -1,0 +1,144 @@
+// The order of play. A game keeps its bridge and its rivals private, so the code that talks to the
+// player can't show a hidden pleat until the collapse hands them over.
+import random
+import ./bridge { Bridge, Load, Seat, Span, min_load }
+import ./market { Answer, Ledger, Points, Price, Quote, Turn, is_recorded }
+import ./rival { Persona, Rival, pays }
+
+pub type Stage = your_quote | your_answer(Quote) | round_over
+
+pub type Game {
+  bridge: Bridge,
+  rivals: [Rival?; 4],  // by seat, with none at yours
+  pub readonly your_seat: Seat,
+  pub readonly coins: Load,
+  pub readonly ledger: Ledger,
+  pub readonly stage: Stage,
+}
+  // The pleats, and so the breaking load, are fixed before trading starts.
+  claim every method { @bridge == old @bridge }
+
+  // The bridge never holds more than its breaking load.
+  claim @coins <= @bridge.breaking_load()
+
+  // Each of the other seats has a rival, who was shown that seat's pleats.
+  claim every seat, at_seat in @rivals {
+    if at_seat is some(rival) {
+      seat != @your_seat and rival.seat == seat and rival.span == @bridge.span(seat)
+    } else {
+      seat == @your_seat
+    }
+  }
+
+  claim if @stage is :your_answer(quote) { quote.quoter != @your_seat }
+
+// All that's revealed when the bridge falls.
+pub data Collapse { bridge: Bridge, held: Load, profits: List<Points> }
+
+// Folds a bridge and seats the bettors. The same seed always deals the same game.
+pub fn deal(seed: Int) -> Game {
+  var rng = random.new(seed)
+  folded = bridge.fold(edit rng)
+  var personas: [Persona; 3] = [:ada, :bram, :cleo]
+  rng.shuffle(edit personas)
+  Game(folded, your_seat: rng.below(4), personas: personas, bluff_seed: rng.next())
+}
+
+// The rivals sit in the order of `personas`.
+pub fn Game.new(folded: Bridge, your_seat: Seat, personas: [Persona; 3], bluff_seed: u64) -> Game {
+  var rivals: [Rival?; 4] = [none, none, none, none], rng = random.new(bluff_seed)
+  for at, persona in personas {
+    seat = if at < your_seat { at } else { at + 1 }
+    rivals[seat] = Rival(persona, seat, folded.span(seat), rng.next())
+  }
+
+  stage = turn_of(0, rivals)
+  Game { bridge: folded, rivals, your_seat, coins: min_load, ledger: Ledger.new(), stage }
+}
+
+// In each round, everyone quotes once, from left to right.
+fn turn_of(seat: Seat, rivals: [Rival?; 4]) -> Stage {
+  if rivals[seat] is some(rival) { :your_answer(rival.quote()) } else { :your_quote }
+}
+
+pub fn Game.your_span(self) -> Span { @bridge.span(@your_seat) }
+
+// Returns none for your own seat.
+pub fn Game.persona_at(self, seat: Seat) -> Persona? { @rivals[seat]?.persona }
+
+pub fn Game.quote(edit self, price: Price) -> Turn {
+  require @stage is :your_quote
+  claim result.quote == Quote { quoter: @your_seat, price }
+  claim is_recorded(old @ledger, @ledger, result)
+
+  @trade(Quote { quoter: @your_seat, price }, your_answer: :pass)
+}
+
+pub fn Game.answer(edit self, answer: Answer) -> Turn {
+  require @stage is :your_answer(_)
+  claim old @stage == :your_answer(result.quote) and result.answers[@your_seat] == answer
+  claim is_recorded(old @ledger, @ledger, result)
+
+  :your_answer(quote) = @stage else panic("the caller checked the stage")
+  @trade(quote, answer)
+}
+
+fn Game.trade(edit self, quote: Quote, your_answer: Answer) -> Turn {
+  require quote.quoter != @your_seat or your_answer == :pass
+
+  for edit at_seat in @rivals {
+    if edit at_seat is some(rival) { rival.hear_quote(quote) }
+  }
+
+  turn = collect_answers(@rivals, quote, your_answer)
+  @ledger.record(turn)
+  for edit at_seat in @rivals {
+    if edit at_seat is some(rival) { rival.hear_answers(turn) }
+  }
+
+  @stage = if quote.quoter < 3 { turn_of(quote.quoter + 1, @rivals) } else { :round_over }
+  turn
+}
+
+fn collect_answers(rivals: [Rival?; 4], quote: Quote, your_answer: Answer) -> Turn {
+  // No rival is put into a trade unless its own estimate says that it pays.
+  claim every seat, at_seat in rivals {
+    if at_seat is some(rival) { pays(result.answers[seat], quote, rival.estimate()) }
+  }
+
+  var answers = [Answer.pass; 4]
+  for seat, at_seat in rivals {
+    if seat == quote.quoter { continue }
+    answers[seat] = if at_seat is some(rival) { rival.answer(quote) } else { your_answer }
+  }
+
+  Turn { quote, answers }
+}
+
+// Puts another coin on, and starts a round if the bridge holds it. To leave a game early, call
+// this until it returns the collapse.
+pub fn Game.add_coin(edit self) -> Collapse? {
+  // The bridge falls under the first coin over its breaking load, which doesn't count as held.
+  claim (result is not none) == (old @coins == @bridge.breaking_load())
+  claim if result is none { @coins == old @coins + 1 }
+  claim if result is some(collapse) {
+    collapse.bridge == @bridge
+      and collapse.held == @bridge.breaking_load()
+      and collapse.profits == @ledger.profits(collapse.held)
+      and collapse.profits.sum(profit => profit.units) == 0
+  }
+
+  claim @ledger == old @ledger
+
+  if @coins == @bridge.breaking_load() {
+    return Collapse { bridge: @bridge, held: @coins, profits: @ledger.profits(@coins) }
+  }
+
+  @coins += 1
+  for edit at_seat in @rivals {
+    if edit at_seat is some(rival) { rival.see_bridge_hold(@coins) }
+  }
+
+  @stage = turn_of(0, @rivals)
+  none
+}

@@ -1,0 +1,82 @@
+// What the player does on a turn: the price if it's their quote, and otherwise the answer.
+data Move { price: Price, answer: Answer }
+
+// Plays to the collapse, making the moves over and over. Returns each round's turns.
+fn play(take game: Game, moves: [Move; 5]) -> (List<List<Turn>>, Collapse) {
+  var rounds = List<List<Turn>>(), turns = List<Turn>()
+  loop {
+    move = moves[(4 * rounds.size + turns.size) % 5]
+    match game.stage {
+      :your_quote => turns.push(game.quote(move.price))
+      :your_answer(_) => turns.push(game.answer(move.answer))
+      :round_over => {
+        rounds.push(replace(edit turns, []))
+        if game.add_coin() is some(collapse) { return (rounds, collapse) }
+      }
+    }
+  }
+}
+
+const seating: [Persona; 3] = [:cleo, :ada, :bram]
+
+test "everyone quotes once for each coin, and the trades settle at the breaking load" (
+  folded: Bridge,
+  your_seat: Seat,
+  moves: [Move; 5],
+) {
+  (rounds, collapse) = play(Game(folded, your_seat, seating, 1), moves)
+  expect collapse.bridge == folded
+  expect collapse.held == folded.breaking_load()
+  expect rounds.size == collapse.held - 2
+
+  var ledger = Ledger.new()
+  for turns in rounds {
+    expect turns.map(turn => turn.quote.quoter) == [0, 1, 2, 3]
+    for turn in turns { ledger.record(turn) }
+  }
+
+  expect collapse.profits == ledger.profits(collapse.held)
+}
+
+test "a rival in another room, with only its pleats and the public record, acts the same" (
+  seed: Int,
+  seat: Seat,
+  moves: [Move; 5],
+) {
+  game = deal(seed)
+  seated = game.rivals[seat] else return
+  var rival = copy seated
+  for round, turns in play(game, moves).0 {
+    rival.see_bridge_hold(3 + round)
+    for turn in turns {
+      if turn.quote.quoter == seat { expect turn.quote == rival.quote() }
+      rival.hear_quote(turn.quote)
+      if turn.quote.quoter != seat { expect turn.answers[seat] == rival.answer(turn.quote) }
+      rival.hear_answers(turn)
+    }
+  }
+}
+
+test "your pleats make no difference to the rivals until the bridge falls" (
+  folded: Bridge,
+  your_seat: Seat,
+  other_span: Span,
+  moves: [Move; 5],
+) {
+  var refolded = folded
+  for i, strength in other_span { refolded.pleats[3 * your_seat + i] = strength }
+  (first, _) = play(Game(folded, your_seat, seating, 1), moves)
+  (second, _) = play(Game(refolded, your_seat, seating, 1), moves)
+  both_stood = min(first.size, second.size)
+  expect first[..both_stood] == second[..both_stood]
+}
+
+test "every seating gets dealt" {
+  var seatings = Set<List<Persona?>>()
+  for seed in 0..300 {
+    game = deal(seed)
+    seatings.add([0, 1, 2, 3].map(seat => game.persona_at(seat)))
+  }
+
+  expect seatings.size == 24
+}
