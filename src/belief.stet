@@ -5,6 +5,7 @@
 import ./bridge { Load, Seat, Span, max_load, max_strength, min_load, min_strength }
 import ./market { Answer, Points, Price, Quote, Turn }
 
+const span_count = max_strength * max_strength * max_strength
 const all_spans = list_spans()
 
 fn list_spans() -> List<Span> {
@@ -20,11 +21,10 @@ fn list_spans() -> List<Span> {
 
 // For each seat, `chances` has an item for each of `all_spans`, and they add up to about 1. They
 // leave out the bridge's survival, since that ties neighboring spans together.
-pub type Belief { pub readonly coins: Load, chances: List<List<F64>> }
+pub type Belief { pub readonly coins: Load, chances: [[F64; span_count]; 4] }
 
 pub fn Belief.new() -> Belief {
-  even = List.filled(all_spans.size, 1.0 / F64(all_spans.size))
-  Belief { coins: min_load, chances: List.filled(4, even) }
+  Belief { coins: min_load, chances: [[1.0 / F64(span_count); span_count]; 4] }
 }
 
 pub fn Belief.see_bridge_hold(edit self, coins: Load) { @coins = coins }

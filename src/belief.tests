@@ -4,7 +4,7 @@ type ThreeSpans = [Span; 3]
 
 // Makes a belief in which each seat has one of three spans, with chances of 1/2, 1/3 and 1/6.
 fn narrow_belief(candidates: [ThreeSpans; 4], coins: Load) -> Belief {
-  var chances = List.filled(4, List.filled(all_spans.size, 0.0))
+  var chances = [[0.0; span_count]; 4]
   for seat, spans in candidates {
     for rank, span in spans {
       at = all_spans.find(span) else panic("every span is listed")
