@@ -14,6 +14,7 @@ pub type Game {
   pub readonly coins: Load,
   pub readonly ledger: Ledger,
   pub readonly stage: Stage,
+  pub readonly last_prices: [Price?; 4] = [none, none, none, none],
 }
   // The pleats, and so the breaking load, are fixed before trading starts.
   claim every method { @bridge == old @bridge }
@@ -92,6 +93,7 @@ fn Game.trade(edit self, quote: Quote, your_answer: Answer) -> Turn {
 
   turn = collect_answers(@rivals, quote, your_answer)
   @ledger.record(turn)
+  @last_prices[quote.quoter] = quote.price
   for edit at_seat in @rivals {
     if edit at_seat is some(rival) { rival.hear_answers(turn) }
   }

@@ -1,0 +1,87 @@
+// The words that the player reads. Each function returns whole lines.
+import ./belief { Belief }
+import ./bridge { Seat, min_load }
+import ./game { Collapse, Game }
+import ./market { Points, Quote, Turn }
+import ./picture
+
+pub fn round(game: Game) -> List<Text> {
+  var lines: List<Text> = ["", "=== Round {game.coins - min_load + 1}: {game.coins} coins ===", ""]
+  lines += picture.standing(game.coins, game.your_seat, game.your_span())
+  lines.push(picture.seat_row("", seat => name(game, seat)))
+  if game.coins > min_load {
+    lines.push(picture.seat_row("quoted", seat => game.last_prices[seat]?.text() else ""))
+    lines.push(tickets_row(game))
+  }
+
+  lines + ["", hint(game)] + your_stake(game) + [""]
+}
+
+fn hint(game: Game) -> Text {
+  var unswayed = Belief.new()
+  unswayed.see_bridge_hold(game.coins)
+  worth = unswayed.estimate(game.your_seat, game.your_span())
+  "Going by your pleats and the coins alone, a ticket is worth about {worth}."
+}
+
+fn your_stake(game: Game) -> List<Text> {
+  tickets = game.ledger.accounts[game.your_seat].tickets
+  profit = signed(game.ledger.profits(game.coins)[game.your_seat])
+  if tickets == 0 { return [] }
+  trend = if tickets > 0 { "gains" } else { "costs" }
+  [
+    "If the next coin breaks it, you end on {profit}. Each that it holds {trend} you {tickets.abs()}.",
+  ]
+}
+
+pub fn ask_for_quote() -> Text { "Your quote. At what price will you trade?" }
+
+pub fn ask_for_answer(game: Game, quote: Quote) -> Text {
+  offer = "{name(game, quote.quoter)} quotes {quote.price}."
+  "{offer} (b)uy at {quote.ask()}, (s)ell at {quote.bid()} or (p)ass?"
+}
+
+pub fn answers(game: Game, turn: Turn) -> Text {
+  var line = " "
+  for seat, answer in turn.answers {
+    if seat == turn.quote.quoter { continue }
+    is_you = seat == game.your_seat
+    deed = match answer {
+      :buy => "{if is_you { "buy" } else { "buys" }} at {turn.quote.ask()}"
+      :sell => "{if is_you { "sell" } else { "sells" }} at {turn.quote.bid()}"
+      :pass => if is_you { "pass" } else { "passes" }
+    }
+
+    line.add(" {name(game, seat)} {deed}.")
+  }
+
+  line
+}
+
+pub fn coin_held(game: Game) -> Text { "Coin {game.coins} goes on... and the bridge holds." }
+
+pub fn collapse(game: Game, fall: Collapse) -> List<Text> {
+  var lines: List<Text> = ["Coin {fall.held + 1} goes on... and the bridge COLLAPSES!", ""]
+  lines += picture.fallen(fall.bridge)
+  lines + [
+    picture.seat_row("", seat => name(game, seat)),
+    tickets_row(game),
+    picture.seat_row("cash", seat => signed(game.ledger.accounts[seat].cash)),
+    picture.seat_row("profit", seat => signed(fall.profits[seat])),
+    "",
+    "It held {fall.held} coins, so each ticket pays {fall.held} points.",
+  ]
+}
+
+fn tickets_row(game: Game) -> Text {
+  picture.seat_row("tickets", seat => {
+    tickets = game.ledger.accounts[seat].tickets
+    if tickets > 0 { "+{tickets}" } else { "{tickets}" }
+  })
+}
+
+fn name(game: Game, seat: Seat) -> Text { game.persona_at(seat)?.title else "You" }
+
+fn signed(points: Points) -> Text {
+  if points > 0 { "+{points}" } else { "{points}" }
+}
