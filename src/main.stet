@@ -1,7 +1,11 @@
 // paper-bridge [--seed N]
+//
+// Plays one bridge, reading the player's moves from standard input.
 import cli
-import random
-import ./bridge
+import io
+import ./game { Game }
+import ./player
+import ./screen
 
 // Coins on a Paper Bridge: trade with three rivals on when a pleated bridge will collapse.
 data Options {
@@ -10,10 +14,54 @@ data Options {
 
 Options is cli.Cli { seed as "--seed N" }
 
+fn print_lines(lines: [Text]) {
+  for line in lines { Console.print(line) }
+}
+
+// Returns false if the player left before the end of the round.
+fn play_round(edit game: Game, edit input: io.Reader) -> Bool {
+  print_lines(screen.round(game))
+  loop {
+    turn = match game.stage {
+      :your_quote => {
+        price = player.ask_price(edit input, screen.ask_for_quote()) else return false
+        game.quote(price)
+      }
+      :your_answer(quote) => {
+        answer = player.ask_answer(edit input, screen.ask_for_answer(game, quote)) else return false
+        game.answer(answer)
+      }
+      :round_over => return true
+    }
+
+    print_lines([screen.answers(game, turn), ""])
+  }
+}
+
+// Leaving doesn't undo any trades, so the coins go on until the tickets can be paid.
+fn play(edit game: Game) {
+  var input = io.stdin(), is_trading = true
+  Console.print(screen.rules)
+  loop {
+    if is_trading and not play_round(edit game, edit input) {
+      is_trading = false
+      print_lines(["  Trading is closed. The trades so far still stand.", ""])
+    }
+
+    if game.add_coin() is some(collapse) {
+      print_lines(screen.collapse(game, collapse))
+      return
+    }
+
+    Console.print(screen.coin_held(game))
+  }
+}
+
 fn main() -> u8 {
   options = cli.read<Options>("paper-bridge") catch e { return cli.report(e) }
-  var rng = random.new(options.seed else Random.below(1_000_000_000))
-  folded = bridge.fold(edit rng)
-  Console.print("The pleats {folded.pleats} hold {folded.breaking_load()} coins.")
+  seed = options.seed else Random.below(1_000_000_000)
+  var dealt = game.deal(seed)
+  play(edit dealt) catch e { return io.report(2, "paper-bridge: {e}") }
+  Console.print("To play this bridge again, add --seed {seed}")
   0
 }

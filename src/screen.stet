@@ -5,6 +5,27 @@ import ./game { Collapse, Game }
 import ./market { Points, Quote, Turn }
 import ./picture
 
+pub const rules = """
+  COINS ON A PAPER BRIDGE
+
+  The bridge has 12 pleats, each with a hidden strength from 1 to 9. Any three
+  pleats in a row can carry as many coins as their strengths add up to, and the
+  weakest three decide when it falls. You've inspected three pleats, and so has
+  each rival. It starts with 3 coins, and another goes on after each round.
+
+  A ticket pays one point for each coin that the bridge finally holds. In each
+  round, everyone quotes a price. Each of the others may then buy a ticket from
+  them for 0.5 more, or sell them one for 0.5 less. You can sell tickets that
+  you don't have, and then you owe what they pay. The biggest profit wins.
+
+  A low quote hints at weak pleats, and your rivals read your quotes too.
+    Ada quotes what she thinks, and believes what she hears.
+    Bram bluffs.
+    Cleo is slow to believe anyone, and only trades for a clear gain.
+
+  Type help to see this again, or quit to stop trading and watch it fall.
+  """
+
 pub fn round(game: Game) -> List<Text> {
   var lines: List<Text> = ["", "=== Round {game.coins - min_load + 1}: {game.coins} coins ===", ""]
   lines += picture.standing(game.coins, game.your_seat, game.your_span())

@@ -1,6 +1,21 @@
 #!/bin/sh
-# Runs the built program, $PROGRAM, in an empty folder.
+# Plays the built program, $PROGRAM, in an empty folder.
 set -eu
 
-"$PROGRAM" --seed 7 > out
-grep -q 'hold [0-9]* coins' out
+# Each question takes one of these two lines and refuses the other, so they play a whole game.
+moves() { yes "$(printf 'b\n8')" | head -n 400; }
+
+for seed in 1 2 3 4 5 6 7 8 9 10; do
+  moves | "$PROGRAM" --seed "$seed" > out
+  grep -q 'COLLAPSES!' out
+  if grep 'Trading is closed' out; then exit 1; fi
+
+  # The profits add up to zero, and every line fits an ordinary terminal.
+  grep '^profit' out | tr -d '.' | awk -F'|' '{ sum = $2 + $3 + $4 + $5 } END { exit NR != 1 || sum != 0 }'
+  awk 'length > 80 { print "too wide: " $0; exit 1 }' out
+done
+
+# A huge line that isn't even text is only a mistake.
+{ head -c 20000000 /dev/zero | tr '\0' '\377'; echo; moves; } | "$PROGRAM" --seed 7 > noisy
+moves | "$PROGRAM" --seed 7 > out
+[ "$(grep '^profit' noisy)" = "$(grep '^profit' out)" ]
