@@ -7,14 +7,17 @@ import ./rival { Persona, Rival, pays }
 
 pub type Stage = your_quote | your_answer(Quote) | round_over
 
+// A quote, and what the quoter really thought, if it was a rival.
+pub data Entry { quote: Quote, estimate: Price? }
+
 pub type Game {
   bridge: Bridge,
   rivals: [Rival?; 4],  // by seat, with none at yours
+  diary: List<Entry> = [],
   pub readonly your_seat: Seat,
   pub readonly coins: Load,
   pub readonly ledger: Ledger,
   pub readonly stage: Stage,
-  pub readonly last_prices: [Price?; 4] = [none, none, none, none],
 }
   // The pleats, and so the breaking load, are fixed before trading starts.
   claim every method { @bridge == old @bridge }
@@ -34,7 +37,7 @@ pub type Game {
   claim if @stage is :your_answer(quote) { quote.quoter != @your_seat }
 
 // All that's revealed when the bridge falls.
-pub data Collapse { bridge: Bridge, held: Load, profits: List<Points> }
+pub data Collapse { bridge: Bridge, held: Load, profits: List<Points>, diary: List<Entry> }
 
 // Folds a bridge and seats the bettors. The same seed always deals the same game.
 pub fn deal(seed: Int) -> Game {
@@ -67,6 +70,10 @@ pub fn Game.your_span(self) -> Span { @bridge.span(@your_seat) }
 // Returns none for your own seat.
 pub fn Game.persona_at(self, seat: Seat) -> Persona? { @rivals[seat]?.persona }
 
+pub fn Game.last_price(self, seat: Seat) -> Price? {
+  @diary.last_where(entry => entry.quote.quoter == seat)?.quote.price
+}
+
 pub fn Game.quote(edit self, price: Price) -> Turn {
   require @stage is :your_quote
   claim result.quote == Quote { quoter: @your_seat, price }
@@ -87,13 +94,13 @@ pub fn Game.answer(edit self, answer: Answer) -> Turn {
 fn Game.trade(edit self, quote: Quote, your_answer: Answer) -> Turn {
   require quote.quoter != @your_seat or your_answer == :pass
 
+  @diary.push(Entry { quote, estimate: @rivals[quote.quoter]?.estimate() })
   for edit at_seat in @rivals {
     if edit at_seat is some(rival) { rival.hear_quote(quote) }
   }
 
   turn = collect_answers(@rivals, quote, your_answer)
   @ledger.record(turn)
-  @last_prices[quote.quoter] = quote.price
   for edit at_seat in @rivals {
     if edit at_seat is some(rival) { rival.hear_answers(turn) }
   }
@@ -133,7 +140,12 @@ pub fn Game.add_coin(edit self) -> Collapse? {
   claim @ledger == old @ledger
 
   if @coins == @bridge.breaking_load() {
-    return Collapse { bridge: @bridge, held: @coins, profits: @ledger.profits(@coins) }
+    return Collapse {
+      bridge: @bridge,
+      held: @coins,
+      profits: @ledger.profits(@coins),
+      diary: @diary,
+    }
   }
 
   @coins += 1

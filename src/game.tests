@@ -46,10 +46,16 @@ test "a rival in another room, with only its pleats and the public record, acts 
   game = deal(seed)
   seated = game.rivals[seat] else return
   var rival = copy seated
-  for round, turns in play(game, moves).0 {
+  (rounds, collapse) = play(game, moves)
+  for round, turns in rounds {
     rival.see_bridge_hold(3 + round)
     for turn in turns {
-      if turn.quote.quoter == seat { expect turn.quote == rival.quote() }
+      if turn.quote.quoter == seat {
+        expect turn.quote == rival.quote()
+        expect collapse.diary[4 * round + seat]
+          == Entry { quote: turn.quote, estimate: rival.estimate() }
+      }
+
       rival.hear_quote(turn.quote)
       if turn.quote.quoter != seat { expect turn.answers[seat] == rival.answer(turn.quote) }
       rival.hear_answers(turn)

@@ -40,6 +40,8 @@ pub fn seat_row(label: Str, cell: fn(Seat) -> Text) -> Text {
   row + "|"
 }
 
+pub fn rule_row() -> Text { seat_row("", _ => "-".repeat(span_width - 1)) }
+
 // Stacks coins over the part of the bridge that starts at column `left`, with the spare ones on
 // top.
 fn heap(coins: Int, per_row: Int, left: Int, width: Int) -> List<Text> {

@@ -1,7 +1,7 @@
 // The words that the player reads. Each function returns whole lines.
 import ./belief { Belief }
 import ./bridge { Seat, min_load }
-import ./game { Collapse, Game }
+import ./game { Collapse, Entry, Game }
 import ./market { Points, Quote, Turn }
 import ./picture
 
@@ -31,7 +31,7 @@ pub fn round(game: Game) -> List<Text> {
   lines += picture.standing(game.coins, game.your_seat, game.your_span())
   lines.push(picture.seat_row("", seat => name(game, seat)))
   if game.coins > min_load {
-    lines.push(picture.seat_row("quoted", seat => game.last_prices[seat]?.text() else ""))
+    lines.push(picture.seat_row("quoted", seat => game.last_price(seat)?.text() else ""))
     lines.push(tickets_row(game))
   }
 
@@ -84,14 +84,53 @@ pub fn coin_held(game: Game) -> Text { "Coin {game.coins} goes on... and the bri
 pub fn collapse(game: Game, fall: Collapse) -> List<Text> {
   var lines: List<Text> = ["Coin {fall.held + 1} goes on... and the bridge COLLAPSES!", ""]
   lines += picture.fallen(fall.bridge)
-  lines + [
-    picture.seat_row("", seat => name(game, seat)),
-    tickets_row(game),
-    picture.seat_row("cash", seat => signed(game.ledger.accounts[seat].cash)),
-    picture.seat_row("profit", seat => signed(fall.profits[seat])),
-    "",
-    "It held {fall.held} coins, so each ticket pays {fall.held} points.",
-  ]
+  lines.push(picture.seat_row("", seat => name(game, seat)))
+  lines += quote_rows(fall.diary)
+  lines.push(picture.rule_row())
+  lines.push(tickets_row(game))
+  lines.push(picture.seat_row("cash", seat => signed(game.ledger.accounts[seat].cash)))
+  lines.push(picture.seat_row("profit", seat => signed(fall.profits[seat])))
+  lines.push("")
+  if fall.diary.any(is_bluff) {
+    lines.push("After each bluff, in brackets, is what the rival really thought.")
+  }
+
+  lines.push("It held {fall.held} coins, so each ticket pays {fall.held} points.")
+  lines + [verdict(game, fall.profits)]
+}
+
+fn is_bluff(entry: Entry) -> Bool { entry.estimate is some(truth) and truth != entry.quote.price }
+
+// The last round is short if the player left during it.
+fn quote_rows(diary: [Entry]) -> List<Text> {
+  var rows = List<Text>()
+  for entries in diary.chunks(4) {
+    rows.push(picture.seat_row("round {rows.size + 1}", seat => {
+      entry = entries.get(seat) else return ""
+      if is_bluff(entry) and entry.estimate is some(truth) {
+        "{entry.quote.price} ({truth})"
+      } else {
+        "{entry.quote.price}"
+      }
+    }))
+  }
+
+  rows
+}
+
+fn verdict(game: Game, profits: [Points]) -> Text {
+  best = profits.max() else panic("there are four bettors")
+  if best == 0 { return "Everyone breaks even." }
+
+  var winners = List<Text>()
+  for seat in 0..4 {
+    if profits[seat] == best { winners.push(name(game, seat)) }
+  }
+
+  yours = profits[game.your_seat]
+  verb = if winners.size > 1 { "tie" } else if yours == best { "win" } else { "wins" }
+  headline = "{winners.join(" and ")} {verb} with {signed(best)}"
+  if yours == best { "{headline}!" } else { "{headline}. You end on {signed(yours)}." }
 }
 
 fn tickets_row(game: Game) -> Text {

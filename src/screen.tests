@@ -28,3 +28,21 @@ test "the first screen is the same whatever the hidden pleats are" (
   expect round(Game(one, seat, [:ada, :bram, :cleo], 0))
     == round(Game(refolded, seat, [:ada, :bram, :cleo], 0))
 }
+
+test "the diary shows up a bluff, and leaves gaps where nobody got to quote" {
+  diary = [
+    Entry { quote: Quote { quoter: 0, price: 8 }, estimate: 8 },
+    Entry { quote: Quote { quoter: 1, price: 7.5 }, estimate: none },
+    Entry { quote: Quote { quoter: 2, price: 11.2 }, estimate: 10.1 },
+  ]
+
+  expect quote_rows(diary) == ["round 1   |    8.0    |    7.5    |11.2 (10.1)|           |"]
+}
+
+test "the biggest profit wins" {
+  game = Game(folded, 1, [:ada, :bram, :cleo], 0)
+  expect verdict(game, [1, 2.5, -3.5, 0]) == "You win with +2.5!"
+  expect verdict(game, [1, -2.5, -3.5, 5]) == "Cleo wins with +5.0. You end on -2.5."
+  expect verdict(game, [2, 2, -4, 0]) == "Ada and You tie with +2.0!"
+  expect verdict(game, [0, 0, 0, 0]) == "Everyone breaks even."
+}
