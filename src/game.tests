@@ -1,3 +1,5 @@
+import ./belief { Belief }
+
 // What the player does on a turn: the price if it's their quote, and otherwise the answer.
 data Move { price: Price, answer: Answer }
 
@@ -85,4 +87,37 @@ test "every seating gets dealt" {
   }
 
   expect seatings.size == 24
+}
+
+test "a round of trading brings every rival nearer to the truth than its pleats alone" {
+  set_time_limit(120s)
+  var errors = [0; 3], errors_alone = [0; 3]
+  for seed in 0..200 {
+    var game = deal(seed)
+    truth = market.points(game.bridge.breaking_load())
+    for _ in 0..4 {
+      _ = if game.stage is :your_quote {
+        game.quote(Belief.new().estimate(game.your_seat, game.your_span()))
+      } else {
+        game.answer(:pass)
+      }
+    }
+
+    for at_seat in game.rivals {
+      rival = at_seat else continue
+      errors[Int(rival.persona)] += (rival.estimate() - truth).units.pow(2)
+      errors_alone[Int(rival.persona)] += (
+        Belief.new().estimate(rival.seat, rival.span) - truth
+      ).units.pow(2)
+    }
+  }
+
+  // Even Cleo loses a tenth of her squared error.
+  for i in 0..3 { expect 10 * errors[i] < 9 * errors_alone[i] }
+}
+
+test "the strongest bridge lasts 25 rounds, and the weakest lasts one" {
+  moves = [Move { price: each(3, 27), answer: each(Answer.all) }; 5]
+  expect play(Game(Bridge { pleats: [9; 12] }, 0, seating, 1), moves).0.size == 25
+  expect play(Game(Bridge { pleats: [1; 12] }, 0, seating, 1), moves).0.size == 1
 }

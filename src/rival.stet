@@ -7,9 +7,9 @@ import ./market { Answer, Points, Price, Quote, Turn, points }
 // `bluff` is the furthest that its quote strays from its estimate, and `margin` is the gain that a
 // trade has to beat.
 pub table Persona | title: Str | doubt: Doubt | bluff: Points | margin: Points {
-  ada             | "Ada"      | 1.5          | 0             | 0
-  bram            | "Bram"     | 2.5          | 2             | 0
-  cleo            | "Cleo"     | 5            | 0.5           | 0.2
+  ada             | "Ada"      | 1            | 0             | 0
+  bram            | "Bram"     | 2.5          | 1.5           | 0
+  cleo            | "Cleo"     | 5            | 0             | 0.2
 }
 
 pub type Rival {

@@ -31,8 +31,8 @@ test "no talk gets a rival to accept a trade that it knows will lose" (
   }
 }
 
-test "Ada quotes her estimate" (seat: Seat, span: Span, seed: u64) {
-  rival = Rival(:ada, seat, span, seed)
+test "Ada and Cleo quote their estimates" (seat: Seat, span: Span, seed: u64) {
+  rival = Rival(each(Persona.ada, Persona.cleo), seat, span, seed)
   expect rival.quote() == Quote { quoter: seat, price: rival.estimate() }
 }
 

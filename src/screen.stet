@@ -21,7 +21,7 @@ pub const rules = """
   A low quote hints at weak pleats, and your rivals read your quotes too.
     Ada quotes what she thinks, and believes what she hears.
     Bram bluffs.
-    Cleo is slow to believe anyone, and only trades for a clear gain.
+    Cleo is honest, but slow to believe anyone, and only trades for a clear gain.
 
   Type help to see this again, or quit to stop trading and watch it fall.
   """
