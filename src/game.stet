@@ -21,6 +21,7 @@ pub type Game {
 }
   // The pleats, and so the breaking load, are fixed before trading starts.
   claim every method { @bridge == old @bridge }
+  claim every method { @your_seat == old @your_seat }
 
   // The bridge never holds more than its breaking load.
   claim @coins <= @bridge.breaking_load()

@@ -19,7 +19,7 @@ pub type Rival {
   bluff_seed: u64,
   belief: Belief,
 }
-  // Nothing that happens later shows it another pleat.
+  // It keeps the seat and the pleats that it was dealt.
   claim every method { @seat == old @seat and @span == old @span }
 
 pub fn Rival.new(persona: Persona, seat: Seat, span: Span, bluff_seed: u64) -> Rival {

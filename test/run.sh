@@ -5,7 +5,8 @@ set -eu
 # Each question takes one of these two lines and refuses the other, so they play a whole game.
 moves() { yes "$(printf 'b\n8')" | head -n 400; }
 
-for seed in 1 2 3 4 5 6 7 8 9 10; do
+# Bridge 9002 is the strongest of the first million.
+for seed in 1 2 3 4 5 6 7 8 9 10 9002; do
   moves | "$PROGRAM" --seed "$seed" > out
   grep -q 'COLLAPSES!' out
   if grep 'Trading is closed' out; then exit 1; fi
