@@ -16,3 +16,18 @@ SPEC.md is a brief, so these were decided here.
 5. A rival accepts a quote only when its own estimate says that the trade pays.
 6. Nobody sees another bettor's pleats before the collapse: not the rivals, and not me.
 7. Rivals update their estimates from the trades and from the bridge's survival.
+
+## Other rules
+- Each pleat's strength is a whole number from 1 to 9, all equally likely.
+- Every bridge can hold 3 coins, so trading starts with 3 on it.
+- The seats are dealt at random, and everyone knows who inspected which span. Each round's quotes go from left to right.
+- You have to quote on your turn. A price is from 3 to 27, with at most one decimal.
+- The answers to a quote are given at the same time, and each is for one ticket.
+- Nobody runs out of points or tickets: you may sell a ticket that you don't have, and owe its payout.
+- A rival hears a quote, and updates its estimate, before it answers. Estimates are rounded to a tenth.
+- Ada and Cleo quote their estimates, and Bram strays up to 1.5 from his. Ada is swayed most by what others do, and Cleo least. Cleo only trades for a gain of more than 0.2.
+- A line that isn't understood costs nothing, and the question is asked again.
+- The end of the input is the same as `quit`. A quote that's still open lapses, and earlier trades are settled at the breaking load.
+- The biggest profit wins. Of equally weak stretches, the leftmost is drawn as the one that gave way.
+- The seed is only printed after the collapse.
+- The exit code is 0 after a game, and 2 for a wrong option or input that can't be read.
