@@ -42,8 +42,8 @@ don't, so you'll lose to them if you trust it.
   to exactly zero.
 - A rival answers "buy" or "sell" only when its own estimate says that the trade pays, and always
   does when the estimate promises more than 0.2.
-- Each rival is dealt the pleats at its own seat, and never quotes a price that those pleats or the
-  coins on the bridge rule out.
+- Each rival is dealt the pleats at its own seat, and never quotes a price that those pleats, or the
+  coins that it's been told of, rule out. That it's told of each coin, quote and trade is only tested.
 
 ## What's only tested
 - That the estimates are right. They match a count of every possible bridge in small cases, move with

@@ -95,6 +95,11 @@ pub fn Game.answer(edit self, answer: Answer) -> Turn {
 fn Game.trade(edit self, quote: Quote, your_answer: Answer) -> Turn {
   require quote.quoter != @your_seat or your_answer == :pass
 
+  // The answers go into the accounts as they were given.
+  claim before Ledger.record(_, recorded) {
+    last collect_answers returned given and given == recorded
+  }
+
   @diary.push(Entry { quote, estimate: @rivals[quote.quoter]?.estimate() })
   for edit at_seat in @rivals {
     if edit at_seat is some(rival) { rival.hear_quote(quote) }
