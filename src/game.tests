@@ -21,6 +21,8 @@ fn play(take game: Game, moves: [Move; 5]) -> (List<List<Turn>>, Collapse) {
 
 const seating: [Persona; 3] = [:cleo, :ada, :bram]
 
+type Third = Int where 0 <= it < 3
+
 test "everyone quotes once for each coin, and the trades settle at the breaking load" (
   folded: Bridge,
   your_seat: Seat,
@@ -40,15 +42,20 @@ test "everyone quotes once for each coin, and the trades settle at the breaking 
   expect collapse.profits == ledger.profits(collapse.held)
 }
 
+// The rival is made here, since a copy of the game's would know whatever the game had let slip.
 test "a rival in another room, with only its pleats and the public record, acts the same" (
-  seed: Int,
-  seat: Seat,
+  folded: Bridge,
+  your_seat: Seat,
+  personas: [Persona; 3],
+  bluff_seed: u64,
+  which: Third,
   moves: [Move; 5],
 ) {
-  game = deal(seed)
-  seated = game.rivals[seat] else return
-  var rival = copy seated
-  (rounds, collapse) = play(game, moves)
+  seat = [0, 1, 2, 3].filter(other => other != your_seat)[which]
+  var rng = random.new(bluff_seed)
+  seeds = [rng.next(), rng.next(), rng.next()]
+  var rival = Rival(personas[which], seat, folded.span(seat), seeds[which])
+  (rounds, collapse) = play(Game(folded, your_seat, personas, bluff_seed), moves)
   for round, turns in rounds {
     rival.see_bridge_hold(3 + round)
     for turn in turns {
@@ -62,6 +69,14 @@ test "a rival in another room, with only its pleats and the public record, acts 
       if turn.quote.quoter != seat { expect turn.answers[seat] == rival.answer(turn.quote) }
       rival.hear_answers(turn)
     }
+  }
+}
+
+test "a rival that has just been dealt goes by its own pleats alone" (seed: Int) {
+  game = deal(seed)
+  for seat, at_seat in game.rivals {
+    rival = at_seat else continue
+    expect rival.estimate() == Belief.new().estimate(seat, game.bridge.span(seat))
   }
 }
 
