@@ -103,6 +103,46 @@ test "a sale lowers the others' estimates, and a purchase raises them" {
   expect after_answer(:sell) < after_answer(:pass) < after_answer(:buy)
 }
 
+// Bayes' rule, for a seat whose spans were all equally likely. `fit` says how likely its act was
+// from someone with that estimate.
+fn expect_updated(was: Belief, now: Belief, seat: Seat, fit: fn(F64) -> F64) {
+  outlook = was.outlook(seat)
+  fits = all_spans.map(span => outlook.expected_load(span).map(worth => fit(worth)) else 0.0)
+  total = fits.sum()
+  for at, chance in now.chances[seat] { expect (chance - fits[at] / total).abs() < 2e-9 }
+}
+
+// This is the chance that a bettor takes a trade on which they expect to gain so many points.
+fn keenness(gain: F64, doubt: F64) -> F64 { (1.0 + gain / gain.hypot(doubt)) / 2.0 }
+
+test "every quote and every answer is weighed by Bayes' rule" (turn: Turn, coins: Load) {
+  var was = Belief.new()
+  was.see_bridge_hold(coins)
+  var quoted = copy was, answered = copy was
+  quoted.hear_quote(turn.quote, 2.5)
+  answered.hear_answers(turn, 2.5)
+
+  price = F64(turn.quote.price.units) / 10.0
+  for seat, answer in turn.answers {
+    if seat == turn.quote.quoter {
+      expect_updated(was, quoted, seat, worth => 1.0 / (2.5.powi(2) + (price - worth).powi(2)))
+      expect answered.chances[seat] == was.chances[seat]
+      continue
+    }
+
+    expect quoted.chances[seat] == was.chances[seat]
+    expect_updated(was, answered, seat, worth => {
+      buys = keenness(worth - price - 0.5, 2.5)
+      sells = keenness(price - 0.5 - worth, 2.5)
+      match answer {
+        :buy => buys
+        :sell => sells
+        :pass => 1.0 - buys - sells
+      }
+    })
+  }
+}
+
 test "whatever is said, an estimate stays between the coins held and one's own span" (
   turns: [Turn; 3],
   coins: Load,

@@ -94,6 +94,28 @@ test "your pleats make no difference to the rivals until the bridge falls" (
   expect first[..both_stood] == second[..both_stood]
 }
 
+fn estimates(game: Game) -> List<Price> { game.rivals.filter_map(at_seat => at_seat?.estimate()) }
+
+// The two games hear the same quote, so only the trade can part them.
+test "every rival thinks more of a ticket after you buy one than after you sell one" {
+  var bought = Game(Bridge { pleats: [each(4, 6, 9); 12] }, each(1..4), seating, 1)
+  var sold = copy bought
+  _ = bought.answer(:buy)
+  _ = sold.answer(:sell)
+  for at, estimate in estimates(bought) { expect estimate > estimates(sold)[at] }
+}
+
+test "every rival thinks more of a ticket as the bridge survives, with no trading at all" {
+  var game = Game(Bridge { pleats: [9; 12] }, each(0..4), seating, 1)
+  for _ in 0..4 {
+    earlier = estimates(game)
+    for _ in 0..6 { expect game.add_coin() is none }
+    for at, estimate in estimates(game) {
+      expect estimate > earlier[at] and estimate >= market.points(game.coins)
+    }
+  }
+}
+
 test "every seating gets dealt" {
   var seatings = Set<List<Persona?>>()
   for seed in 0..300 {

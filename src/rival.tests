@@ -31,6 +31,22 @@ test "no talk gets a rival to accept a trade that it knows will lose" (
   }
 }
 
+test "a rival takes in every quote, trade and coin, with its own degree of doubt" (
+  persona: Persona,
+  seat: Seat,
+  turn: Turn,
+  coins: Load,
+) {
+  var rival = Rival(persona, seat, [9, 9, 9], 0), belief = Belief.new()
+  rival.hear_quote(turn.quote)
+  belief.hear_quote(turn.quote, persona.doubt)
+  rival.hear_answers(turn)
+  belief.hear_answers(turn, persona.doubt)
+  rival.see_bridge_hold(coins)
+  belief.see_bridge_hold(coins)
+  expect rival.belief == belief
+}
+
 test "Ada and Cleo quote their estimates" (seat: Seat, span: Span, seed: u64) {
   rival = Rival(each(Persona.ada, Persona.cleo), seat, span, seed)
   expect rival.quote() == Quote { quoter: seat, price: rival.estimate() }
