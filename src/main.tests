@@ -1,6 +1,9 @@
 // These tests run the real main on a simulated machine.
 import server/scenarios { becomes_true, run_command, start_command }
-import ./market { Points }
+import ./belief { Belief }
+import ./bridge { Load, Seat, Span }
+import ./market { Answer, Points, Price }
+import ./picture
 
 fn with_tool(scene: fn()) { scenarios.run(main, autostart: false, scene) }
 
@@ -71,10 +74,14 @@ fn number(word: Str) -> Points {
   Points.read(word.trim_suffix(".")) else panic("not a number")
 }
 
+fn revealed_pleats(output: Str) -> List<Points> {
+  strengths = ending(output).lines().first_where(line => line.has('[')) else panic("no strengths")
+  strengths.words().map(word => number(word.trim_chars(ascii_set("[]"))))
+}
+
 // Settles a game from its printed words alone, as a suspicious player would.
 fn audit(output: Str) {
-  strengths = ending(output).lines().first_where(line => line.has('[')) else panic("no strengths")
-  pleats = strengths.words().map(word => number(word.trim_chars(ascii_set("[]"))))
+  pleats = revealed_pleats(output)
   expect pleats.size == 12
   held = List.filled_by(10, at => pleats[at..at + 3].sum()).min() else panic("no stretches")
   expect output.contains("Coin {held.to_int(:down) + 1} goes on... and the bridge COLLAPSES!")
@@ -97,24 +104,176 @@ fn audit(output: Str) {
   expect printed.sum() == 0
 }
 
-table Line | text: Str {
-  buy      | "b"
-  sell     | "sell"
-  blank    | ""
-  low      | "3"
-  fair     | "8.4"
-  high     | "27"
-  nonsense | "häh"
+// A line that you might type, and what it means at each kind of question.
+table Line | text: Str | answer: Answer? | price: Price? {
+  buy      | "b"       | :buy            | none
+  sell     | "sell"    | :sell           | none
+  blank    | ""        | :pass           | none
+  low      | "3"       | none            | 3
+  fair     | "8.4"     | none            | 8.4
+  high     | "27"      | none            | 27
+  nonsense | "häh"     | none            | none
 }
 
-test "the printed profits follow from the printed trades and strengths" (
+// Follows a game's output, and works out for itself what each line should say. It only knows what
+// you may know: your pleats, what you typed, and the rivals' quotes and answers. So if a secret
+// reaches the screen in any other way, the two differ.
+type Onlooker {
+  printed: Deque<Text>,
+  typed: Deque<Line>,
+  names: List<Text>,
+  you: Seat,
+  span: Span,
+  quoted: [Points; 4] = [0; 4],
+  tickets: [Int; 4] = [0; 4],
+  cash: [Points; 4] = [0; 4],
+}
+
+fn Onlooker.peek(self) -> Text { @printed.first() else panic("the output ended early") }
+
+fn Onlooker.see(edit self, lines: List<Text>) {
+  for line in lines { expect @printed.pop_front() == line }
+}
+
+fn Onlooker.see_screen(edit self, coins: Load) {
+  @see(["", "=== Round {coins - 2}: {coins} coins ===", ""])
+  @see(picture.standing(coins, @you, @span))
+  @see([picture.seat_row("", seat => @names[seat])])
+  if coins > 3 {
+    @see([picture.seat_row("quoted", seat => "{@quoted[seat]}")])
+    @see([picture.seat_row("tickets", seat => "{plus(@tickets[seat] > 0)}{@tickets[seat]}")])
+  }
+
+  var belief = Belief.new()
+  belief.see_bridge_hold(coins)
+  worth = belief.estimate(@you, @span)
+  @see(["", "Going by your pleats and the coins alone, a ticket is worth about {worth}."])
+
+  tickets = @tickets[@you]
+  if tickets != 0 {
+    profit = @cash[@you] + market.points(coins * tickets)
+    stake = "If the next coin breaks it, you end on {plus(profit > 0)}{profit}."
+    trend = if tickets > 0 { "gains you {tickets}" } else { "costs you {-tickets}" }
+    @see(["{stake} Each that it holds {trend}."])
+  }
+
+  @see([""])
+}
+
+fn plus(is_positive: Bool) -> Str {
+  if is_positive { "+" } else { "" }
+}
+
+// Returns the first line that fits the question, or none if the input ends.
+fn Onlooker.reply(edit self, question: Text, advice: Text, fits: fn(Line) -> Bool) -> Line? {
+  loop {
+    @see([question])
+    line = try @typed.pop_front()
+    if fits(line) { return line }
+    @see([advice])
+  }
+}
+
+// Returns the quoted price and your answer to it, or none if the input ends.
+fn Onlooker.see_quote(edit self, quoter: Seat) -> (Points, Answer)? {
+  if quoter == @you {
+    question = "Your quote. At what price will you trade?"
+    advice = "  Type a price from 3 to 27, with at most one decimal, such as 7.5."
+    line = try @reply(question, advice, typed => typed.price is not none)
+    return (try line.price, :pass)
+  }
+
+  price = number(@peek().words().get(2) else panic("a quote is missing"))
+  offer = "(b)uy at {price + 0.5}, (s)ell at {price - 0.5} or (p)ass?"
+  advice = "  Type b to buy, s to sell, or p or an empty line to pass."
+  line = try @reply("{@names[quoter]} quotes {price}. {offer}", advice, typed => {
+    typed.answer is not none
+  })
+
+  (price, try line.answer)
+}
+
+fn Onlooker.see_answers(edit self, quoter: Seat, price: Points, yours: Answer) {
+  var line = " "
+  for seat, name in copy @names {
+    if seat == quoter { continue }
+    theirs = Answer.all.first_where(answer => @peek().contains("{name} {answer.name}"))
+    answer = if seat == @you { yours } else { theirs else panic("an answer is missing") }
+    if answer is :pass {
+      line.add(if seat == @you { " You pass." } else { " {name} passes." })
+      continue
+    }
+
+    (bought, paid) = if answer is :buy { (1, price + 0.5) } else { (-1, price - 0.5) }
+    line.add(" {name} {answer.name}{if seat == @you { "" } else { "s" }} at {paid}.")
+    @tickets[seat] += bought
+    @tickets[quoter] -= bought
+    @cash[seat] -= paid * bought
+    @cash[quoter] += paid * bought
+  }
+
+  @quoted[quoter] = price
+  @see([line, ""])
+}
+
+// Returns false if the input ended during the round.
+fn Onlooker.see_round(edit self, coins: Load) -> Bool {
+  @see_screen(coins)
+  for quoter in 0..4 {
+    (price, yours) = @see_quote(quoter) else {
+      @see(["  Trading is closed. The trades so far still stand.", ""])
+      return false
+    }
+
+    @see_answers(quoter, price, yours)
+  }
+
+  true
+}
+
+// Accounts for every line before the collapse.
+fn look_on(output: Str, typed: [Line]) {
+  names = cells(ending(output), "")
+  you = names.find("You") else panic("you have no seat")
+  yours = revealed_pleats(output)[3 * you..3 * you + 3].map(pleat => pleat.to_int(:down))
+  var onlooker = Onlooker {
+    printed: Deque(),
+    typed: Deque(),
+    names,
+    you,
+    span: [yours[0], yours[1], yours[2]],
+  }
+
+  for line in output.lines() { onlooker.printed.push_back(line) }
+  for line in typed { onlooker.typed.push_back(line) }
+  onlooker.see(screen.rules.lines().map(line => "{line}"))
+
+  var is_trading = true
+  for coins in 3..=27 {
+    is_trading = is_trading and onlooker.see_round(coins)
+    if onlooker.peek() == "Coin {coins + 1} goes on... and the bridge COLLAPSES!" { break }
+    onlooker.see(["Coin {coins + 1} goes on... and the bridge holds."])
+  }
+}
+
+fn play_and_check(seed: Int, lines: [Line]) {
+  typed = List.filled(30, copy lines).join([])
+  with_tool(() => {
+    run = run_command("--seed={seed}", input: typed.map(line => "{line.text}\n").join(""))
+    expect run.exit_code == 0
+    look_on(run.stdout, typed)
+    audit(run.stdout)
+  })
+}
+
+test "a game shows only what you may know, and its profits follow from what you typed" (
   seed: Int,
   lines: List<Line>,
 ) with scenarios {
-  input = lines.map(line => "{line.text}\n").join("").repeat(30)
-  with_tool(() => {
-    run = run_command("--seed={seed}", input: input)
-    expect run.exit_code == 0
-    audit(run.stdout)
-  })
+  play_and_check(seed, lines)
+}
+
+// Bram bluffs from the first round of bridge 7, and bridge 9002 lasts the longest.
+test "no later screen gives a bluff away, or forgets the coins" with scenarios {
+  play_and_check(each(7, 9002), [:buy, :fair, :blank, :high, :sell, :nonsense, :low])
 }
