@@ -23,6 +23,9 @@ pub type Game {
   claim every method { @bridge == old @bridge }
   claim every method { @your_seat == old @your_seat }
 
+  // Tickets and points only move in a turn.
+  claim every pub method except [quote, answer] { @ledger == old @ledger }
+
   // The bridge never holds more than its breaking load.
   claim @coins <= @bridge.breaking_load()
 
@@ -51,6 +54,8 @@ pub fn deal(seed: Int) -> Game {
 
 // The rivals sit in the order of `personas`.
 pub fn Game.new(folded: Bridge, your_seat: Seat, personas: [Persona; 3], bluff_seed: u64) -> Game {
+  claim result.bridge == folded and result.coins == min_load and result.ledger == Ledger.new()
+
   var rivals: [Rival?; 4] = [none, none, none, none], rng = random.new(bluff_seed)
   for at, persona in personas {
     seat = if at < your_seat { at } else { at + 1 }
@@ -142,8 +147,6 @@ pub fn Game.add_coin(edit self) -> Collapse? {
       and collapse.profits == @ledger.profits(collapse.held)
       and collapse.profits.sum(profit => profit.units) == 0
   }
-
-  claim @ledger == old @ledger
 
   if @coins == @bridge.breaking_load() {
     return Collapse {

@@ -14,6 +14,22 @@ data Options {
 
 Options is cli.Cli { seed as "--seed N" }
 
+// Your quote or your answer is the one that was last read from you.
+claim before Game.quote(_, price) { last player.ask_price returned some(said) and said == price }
+
+claim before Game.answer(_, answer) {
+  last player.ask_answer returned some(said) and said == answer
+}
+
+// No reply is used twice.
+claim before Game.quote(_, _) {
+  after Game.quote returned _ { player.ask_price called }
+}
+
+claim before Game.answer(_, _) {
+  after Game.answer returned _ { player.ask_answer called }
+}
+
 fn print_lines(lines: [Text]) {
   for line in lines { Console.print(line) }
 }

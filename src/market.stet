@@ -27,7 +27,11 @@ pub type Ledger { pub readonly accounts: [Account; 4] }
   claim @accounts.sum(account => account.tickets) == 0
   claim @accounts.sum(account => account.cash.units) == 0
 
-pub fn Ledger.new() -> Ledger { Ledger { accounts: [Account {}; 4] } }
+pub fn Ledger.new() -> Ledger {
+  claim every account in result.accounts { account.tickets == 0 and account.cash == 0 }
+
+  Ledger { accounts: [Account {}; 4] }
+}
 
 // Says that an account changed by just what its owner's answer asked for.
 spec fn is_filled(was: Account, now: Account, answer: Answer, price: Price) -> Bool {

@@ -39,6 +39,11 @@ fn ask<T: Owned>(edit input: io.Reader, question: Str, advice: Str, parse: fn(St
 fn parse_price(reply: Str) -> Price? { Price.of(try Points.read(reply)) }
 
 fn parse_answer(reply: Str) -> Answer? {
+  // Only these words make a trade.
+  claim (result is some(:buy)) == (reply == "b" or reply == "buy")
+  claim (result is some(:sell)) == (reply == "s" or reply == "sell")
+  claim (result is some(:pass)) == (reply == "p" or reply == "pass" or reply == "")
+
   match reply {
     "buy" | "b" => :buy
     "sell" | "s" => :sell
