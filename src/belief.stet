@@ -65,7 +65,8 @@ fn chance_of(answer: Answer, quote: Quote, worth: F64, doubt: Doubt) -> F64 {
   match answer {
     :buy => buys
     :sell => sells
-    :pass => 1.0 - buys - sells
+    // If both are very near a half, this could round to no chance for every span.
+    :pass => max(1.0 - buys - sells, least_chance)
   }
 }
 

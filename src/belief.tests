@@ -174,3 +174,11 @@ test "a belief survives the longest game, with everyone lying all the way" {
     expect belief.estimate(1, [9, 9, 9]) >= market.points(coins)
   }
 }
+
+// Rounding once gave a pass no chance for any span, and so left nothing to divide by.
+test "a listener who doubts everything learns nothing from a pass" {
+  var belief = Belief.new()
+  turn = Turn { quote: Quote { quoter: 0, price: 8 }, answers: [:pass; 4] }
+  belief.hear_answers(turn, Points.units(Int.max_value()))
+  expect belief.estimate(3, [9, 9, 9]) == Belief.new().estimate(3, [9, 9, 9])
+}
