@@ -2,6 +2,8 @@
 //
 // A belief holds no secrets. It gives a chance to each span that each seat might have inspected,
 // and a bettor's own pleats only come in when they ask it for an estimate.
+part proofs/belief
+
 import ./bridge { Load, Seat, Span, max_load, max_strength, min_load, min_strength }
 import ./market { Answer, Points, Price, Quote, Turn }
 
@@ -19,9 +21,16 @@ fn list_spans() -> List<Span> {
   spans
 }
 
-// For each seat, `chances` has an item for each of `all_spans`, and they add up to about 1. They
-// leave out the bridge's survival, since that ties neighboring spans together.
-pub type Belief { pub readonly coins: Load, chances: [[F64; span_count]; 4] }
+// One seat's chance for each of `all_spans`. They add up to about 1.
+type Chances = [F64; span_count]
+
+// The chances leave out the bridge's survival, since that ties neighboring spans together.
+pub type Belief { pub readonly coins: Load, chances: [Chances; 4] }
+  claim every seat in 0..4 { rules_nothing_out(@chances[seat]) }
+
+spec fn rules_nothing_out(chances: Chances) -> Bool {
+  every chance in chances { least_chance <= chance <= 1.0 }
+}
 
 pub fn Belief.new() -> Belief {
   Belief { coins: min_load, chances: [[1.0 / F64(span_count); span_count]; 4] }
@@ -32,9 +41,15 @@ pub fn Belief.see_bridge_hold(edit self, coins: Load) { @coins = coins }
 // Returns what a ticket is worth, to the nearest tenth, to someone who inspected `span` at `seat`.
 pub fn Belief.estimate(self, seat: Seat, span: Span) -> Price {
   require span.sum() >= @coins
+  claim never panics
+  claim terminates
+
+  // It's no less than the coins that were held, and no more than one's own pleats could hold.
+  claim 10 * @coins <= result.units <= 10 * span.sum()
 
   load = @outlook(seat).expected_load(span) else panic("a span that's strong enough is possible")
-  Points.from_float(load, :half_even) else panic("an average of loads is a small number")
+  proof rounds_within(load, @coins, span.sum())
+  Points.units(Int((10.0 * load).round_half_even()))
 }
 
 // A listener's `doubt` is how far, in points, they expect others to stray from an honest estimate.
@@ -42,6 +57,10 @@ pub type Doubt = Points where it > 0
 
 // Favors the spans whose owner would have thought that the quoted price was about right.
 pub fn Belief.hear_quote(edit self, quote: Quote, doubt: Doubt) {
+  claim never panics
+  claim terminates
+  claim @coins == old @coins
+
   @reweigh(quote.quoter, @outlook(quote.quoter), worth => {
     // This falls off slowly, so that an absurd quote is equally absurd for every span.
     miss = (to_float(quote.price) - worth) / to_float(doubt)
@@ -51,6 +70,10 @@ pub fn Belief.hear_quote(edit self, quote: Quote, doubt: Doubt) {
 
 // Favors the spans whose owners would have bought, sold or passed as they did.
 pub fn Belief.hear_answers(edit self, turn: Turn, doubt: Doubt) {
+  claim never panics
+  claim terminates
+  claim @coins == old @coins
+
   // The answers are given at the same time, so none is read in the light of another.
   outlooks = List.filled_by(4, seat => @outlook(seat))
   for seat, answer in turn.answers {
@@ -59,7 +82,15 @@ pub fn Belief.hear_answers(edit self, turn: Turn, doubt: Doubt) {
   }
 }
 
-fn chance_of(answer: Answer, quote: Quote, worth: F64, doubt: Doubt) -> F64 {
+// An estimate before it's rounded, with room for the errors of floats.
+type Worth = F64 where F64(min_load) <= it <= F64(max_load + 1)
+
+type Likelihood = F64 where least_chance <= it <= 1.0
+
+fn chance_of(answer: Answer, quote: Quote, worth: Worth, doubt: Doubt) -> Likelihood {
+  claim never panics
+  claim terminates
+
   buys = chance_of_taking((worth - to_float(quote.ask())) / to_float(doubt))
   sells = chance_of_taking((to_float(quote.bid()) - worth) / to_float(doubt))
   match answer {
@@ -71,7 +102,13 @@ fn chance_of(answer: Answer, quote: Quote, worth: F64, doubt: Doubt) -> F64 {
 }
 
 // Rises smoothly from 0 for a large loss, through a half, to 1 for a large gain.
-fn chance_of_taking(gain: F64) -> F64 { 0.5 + 0.5 * gain / (1.0 + gain * gain).sqrt() }
+fn chance_of_taking(gain: F64) -> Likelihood {
+  require -1000.0 <= gain <= 1000.0
+  claim never panics
+  claim terminates
+
+  0.5 + 0.5 * gain / (1.0 + gain * gain).sqrt()
+}
 
 fn to_float(points: Points) -> F64 { F64(points.units) / 10.0 }
 
@@ -80,14 +117,37 @@ fn to_float(points: Points) -> F64 { F64(points.units) / 10.0 }
 const least_chance = 1e-9
 
 // Applies Bayes' rule. `likelihood` says how well an act fits an actor with that estimate.
-fn Belief.reweigh(edit self, seat: Seat, outlook: Outlook, likelihood: fn(F64) -> F64) {
+fn Belief.reweigh(edit self, seat: Seat, outlook: Outlook, likelihood: fn(Worth) -> Likelihood) {
+  claim never panics
+  claim terminates
+  claim @coins == old @coins
+
   edit chances = @chances[seat]
   for at, span in all_spans {
+    invariant every i in 0..at { 0.0 <= chances[i] <= 1.0 }
+    invariant every i in at..span_count { least_chance <= chances[i] <= 1.0 }
+    invariant if at == span_count { chances[span_count - 1] >= 1e-19 }
+
+    proof strong_spans_are_last(9, 9)
     chances[at] *= if outlook.expected_load(span) is some(worth) { likelihood(worth) } else { 0.0 }
   }
 
+  normalize(edit chances)
+}
+
+fn normalize(edit chances: Chances) {
+  // The last span is the strongest, so it's always possible, and there's something to divide by.
+  proved require chances[span_count - 1] >= 1e-19, every chance in chances { 0.0 <= chance <= 1.0 }
+  claim rules_nothing_out(chances)
+
   total = chances.sum()
-  for edit chance in chances { chance = max(chance / total, least_chance) }
+  prove every i in 0..span_count { chances[i] <= total }
+  for at in 0..span_count {
+    invariant every i in 0..at { least_chance <= chances[i] <= 1.0 }
+    invariant every i in at..span_count { 0.0 <= chances[i] <= total }
+
+    chances[at] = max(chances[at] / total, least_chance)
+  }
 }
 
 // A chance for each pair of neighboring pleats, indexed by their strengths. The first of the pair
@@ -102,26 +162,66 @@ const certain: Pairs = [[1.0; max_strength + 1]; max_strength + 1]
 data Flanks { coins: Int, left: Pairs, right: Pairs }
 
 // How the rest of the bridge looks from one seat, for each number of coins from today's up.
-data Outlook { flanks: List<Flanks> }
+type Outlook { flanks: List<Flanks> }
+  claim @flanks.size > 0 and @flanks[0].coins == max_load + 1 - @flanks.size >= min_load
+  claim every more, later in @flanks { follows(later, @flanks[0], more) }
 
 fn Belief.outlook(self, seat: Seat) -> Outlook {
+  claim never panics
+  claim terminates
+  claim result.flanks[0].coins == @coins
+
   var flanks = List<Flanks>()
-  for coins in @coins..=max_load {
-    var left = certain, right = certain
-    for other in 0..seat { left = cross_span(left, @chances[other], coins, :left) }
-    for other in reverse seat + 1..4 { right = cross_span(right, @chances[other], coins, :right) }
-    flanks.push(Flanks { coins, left, right })
+  for coins in @coins..max_load + 1 {
+    invariant flanks.size == coins - @coins
+    invariant if flanks.size > 0 { identical(flanks[0], @flanks(seat, @coins)) }
+    invariant every more, later in flanks { follows(later, @flanks(seat, @coins), more) }
+
+    proof flanks_follow(self, seat, coins)
+    flanks.push(@flanks(seat, coins))
   }
 
   Outlook { flanks }
 }
 
+fn Belief.flanks(self, seat: Seat, coins: Load) -> Flanks {
+  claim never panics
+  claim terminates
+  claim result.coins == coins
+  claim identical(result.left, flank(self, coins, :left, seat))
+  claim identical(result.right, flank(self, coins, :right, 3 - seat))
+
+  var left = certain, right = certain
+  for other in 0..seat {
+    invariant identical(left, flank(self, coins, :left, other))
+
+    left = cross_span(left, @chances[other], coins, :left)
+  }
+
+  for other in reverse seat + 1..4 {
+    invariant identical(right, flank(self, coins, :right, 4 - other))
+
+    right = cross_span(right, @chances[other], coins, :right)
+  }
+
+  Flanks { coins, left, right }
+}
+
 type End = left | right
 
 // Takes the chance that all holds as far as a span, and returns the same for the span after it.
-fn cross_span(behind: Pairs, chances: [F64], coins: Int, from: End) -> Pairs {
+fn cross_span(behind: Pairs, chances: Chances, coins: Int, from: End) -> Pairs {
+  claim never panics
+  claim terminates
+  claim identical(
+    result,
+    cross_pleat(cross_pleat(carried(behind, chances, coins, from, span_count), coins), coins),
+  )
+
   var last_two = no_chance
   for at, span in all_spans {
+    invariant identical(last_two, carried(behind, chances, coins, from, at))
+
     (a, b, c) = match from {
       :left => (span[0], span[1], span[2])
       :right => (span[2], span[1], span[0])
@@ -135,8 +235,16 @@ fn cross_span(behind: Pairs, chances: [F64], coins: Int, from: End) -> Pairs {
 }
 
 fn cross_pleat(pairs: Pairs, coins: Int) -> Pairs {
+  claim never panics
+  claim terminates
+  claim identical(result, carried(pairs, ones, coins, :left, span_count))
+
   var next = no_chance
-  for [a, b, c] in all_spans {
+  for at, [a, b, c] in all_spans {
+    invariant identical(next, carried(pairs, ones, coins, :left, at))
+
+    prove identical(ones[at], 1.0)
+    prove identical(pairs[a][b] * ones[at], pairs[a][b])
     if a + b + c >= coins { next[b][c] += pairs[a][b] }
   }
 
@@ -150,11 +258,28 @@ fn Flanks.chance_of_holding(self, span: Span) -> F64 {
 
 // Returns none for a span that would already have given way.
 fn Outlook.expected_load(self, span: Span) -> F64? {
+  claim never panics
+  claim terminates
+  claim (result is not none) == (span.sum() >= @flanks[0].coins)
+  claim if result is some(load) { F64(@flanks[0].coins) <= load <= F64(span.sum()) + 0.01 }
+
   today = @flanks[0]
   survived = today.chance_of_holding(span)
+  proof holding_falls(today, today, 0, span)
   if survived == 0.0 { return none }
 
   // Each further coin adds one point, times the chance that it's held.
-  further = @flanks[1..].sum(flanks => flanks.chance_of_holding(span))
+  var further = 0.0
+  spec spare = span.sum() - today.coins
+  for more in 1..@flanks.size {
+    invariant is_within(further, min(more - 1, spare), survived)
+
+    held = @flanks[more].chance_of_holding(span)
+    proof holding_falls(@flanks[more], today, more, span)
+    proof one_more_is_within(further, held, min(more - 1, spare), survived)
+    further += held
+  }
+
+  proof average_is_within(further, survived, today.coins, span.sum())
   F64(today.coins) + further / survived
 }

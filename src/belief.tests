@@ -3,6 +3,7 @@ import ./bridge { Bridge }
 type ThreeSpans = [Span; 3]
 
 // Makes a belief in which each seat has one of three spans, with chances of 1/2, 1/3 and 1/6.
+// No real belief rules a span out, but this one is small enough to count exactly.
 fn narrow_belief(candidates: [ThreeSpans; 4], coins: Load) -> Belief {
   var chances = [[0.0; span_count]; 4]
   for seat, spans in candidates {
