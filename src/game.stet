@@ -54,6 +54,8 @@ pub fn deal(seed: Int) -> Game {
 
 // The rivals sit in the order of `personas`.
 pub fn Game.new(folded: Bridge, your_seat: Seat, personas: [Persona; 3], bluff_seed: u64) -> Game {
+  claim never panics
+  claim terminates
   claim result.bridge == folded and result.coins == min_load and result.ledger == Ledger.new()
 
   var rivals: [Rival?; 4] = [none, none, none, none], rng = random.new(bluff_seed)
@@ -80,8 +82,11 @@ pub fn Game.last_price(self, seat: Seat) -> Price? {
   @diary.last_where(entry => entry.quote.quoter == seat)?.quote.price
 }
 
+// The panics that these methods allow are overflows in the accounts, which 100 turns can't reach.
 pub fn Game.quote(edit self, price: Price) -> Turn {
   require @stage is :your_quote
+  claim never panics except [Ledger.transfer]
+  claim terminates
   claim result.quote == Quote { quoter: @your_seat, price }
   claim is_recorded(old @ledger, @ledger, result)
 
@@ -90,6 +95,8 @@ pub fn Game.quote(edit self, price: Price) -> Turn {
 
 pub fn Game.answer(edit self, answer: Answer) -> Turn {
   require @stage is :your_answer(_)
+  claim never panics except [Ledger.transfer]
+  claim terminates
   claim old @stage == :your_answer(result.quote) and result.answers[@your_seat] == answer
   claim is_recorded(old @ledger, @ledger, result)
 
@@ -99,6 +106,10 @@ pub fn Game.answer(edit self, answer: Answer) -> Turn {
 
 fn Game.trade(edit self, quote: Quote, your_answer: Answer) -> Turn {
   require quote.quoter != @your_seat or your_answer == :pass
+  claim never panics except [Ledger.transfer]
+  claim terminates
+  claim result.quote == quote and result.answers[@your_seat] == your_answer
+  claim is_recorded(old @ledger, @ledger, result)
 
   // The answers go into the accounts as they were given.
   claim before Ledger.record(_, recorded) {
@@ -121,6 +132,13 @@ fn Game.trade(edit self, quote: Quote, your_answer: Answer) -> Turn {
 }
 
 fn collect_answers(rivals: [Rival?; 4], quote: Quote, your_answer: Answer) -> Turn {
+  claim never panics
+  claim terminates
+  claim result.quote == quote
+  claim every seat, at_seat in rivals {
+    if at_seat is none and seat != quote.quoter { result.answers[seat] == your_answer }
+  }
+
   // No rival is put into a trade unless its own estimate says that it pays.
   claim every seat, at_seat in rivals {
     if at_seat is some(rival) { pays(result.answers[seat], quote, rival.estimate()) }
@@ -138,6 +156,9 @@ fn collect_answers(rivals: [Rival?; 4], quote: Quote, your_answer: Answer) -> Tu
 // Puts another coin on, and starts a round if the bridge holds it. To leave a game early, call
 // this until it returns the collapse.
 pub fn Game.add_coin(edit self) -> Collapse? {
+  claim never panics except [Ledger.profits]
+  claim terminates
+
   // The bridge falls under the first coin over its breaking load, which doesn't count as held.
   claim (result is not none) == (old @coins == @bridge.breaking_load())
   claim if result is none { @coins == old @coins + 1 }

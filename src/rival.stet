@@ -22,13 +22,25 @@ pub type Rival {
   // It keeps the seat and the pleats that it was dealt.
   claim every method { @seat == old @seat and @span == old @span }
 
+  // It's never told that the bridge held more than its own pleats can, so it always has an
+  // estimate.
+  claim @belief.coins <= @span.sum()
+
 pub fn Rival.new(persona: Persona, seat: Seat, span: Span, bluff_seed: u64) -> Rival {
   Rival { persona, seat, span, bluff_seed, belief: Belief.new() }
 }
 
-pub fn Rival.estimate(self) -> Price { @belief.estimate(@seat, @span) }
+pub fn Rival.estimate(self) -> Price {
+  claim never panics
+  claim terminates
+
+  @belief.estimate(@seat, @span)
+}
 
 pub fn Rival.quote(self) -> Quote {
+  claim never panics
+  claim terminates
+
   // Even a bluff is a price that the ticket could still pay, for all that the rival knows.
   claim points(@belief.coins) <= result.price <= points(@span.sum())
   claim result.quoter == @seat
@@ -49,7 +61,13 @@ pub spec fn pays(answer: Answer, quote: Quote, estimate: Price) -> Bool {
 }
 
 pub fn Rival.answer(self, quote: Quote) -> Answer {
+  claim never panics
+  claim terminates
   claim pays(result, quote, @estimate())
+
+  // Whatever it has heard, it never takes a trade that it knows can't gain.
+  claim if result is :buy { quote.ask() < points(@span.sum()) }
+  claim if result is :sell { quote.bid() > points(@belief.coins) }
 
   // It isn't safe by never trading: it takes any gain of more than a fifth of a point.
   claim if (@estimate().units - quote.price.units).abs() > 7 { result != :pass }
@@ -60,6 +78,24 @@ pub fn Rival.answer(self, quote: Quote) -> Answer {
   :pass
 }
 
-pub fn Rival.hear_quote(edit self, quote: Quote) { @belief.hear_quote(quote, @persona.doubt) }
-pub fn Rival.hear_answers(edit self, turn: Turn) { @belief.hear_answers(turn, @persona.doubt) }
-pub fn Rival.see_bridge_hold(edit self, coins: Load) { @belief.see_bridge_hold(coins) }
+pub fn Rival.hear_quote(edit self, quote: Quote) {
+  claim never panics
+  claim terminates
+
+  @belief.hear_quote(quote, @persona.doubt)
+}
+
+pub fn Rival.hear_answers(edit self, turn: Turn) {
+  claim never panics
+  claim terminates
+
+  @belief.hear_answers(turn, @persona.doubt)
+}
+
+pub fn Rival.see_bridge_hold(edit self, coins: Load) {
+  require coins <= @span.sum()
+  claim never panics
+  claim terminates
+
+  @belief.see_bridge_hold(coins)
+}
