@@ -36,7 +36,11 @@ pub fn Belief.new() -> Belief {
   Belief { coins: min_load, chances: [[1.0 / F64(span_count); span_count]; 4] }
 }
 
-pub fn Belief.see_bridge_hold(edit self, coins: Load) { @coins = coins }
+pub fn Belief.see_bridge_hold(edit self, coins: Load) {
+  claim @coins == coins and identical(@chances, old @chances)
+
+  @coins = coins
+}
 
 // Returns what a ticket is worth, to the nearest tenth, to someone who inspected `span` at `seat`.
 pub fn Belief.estimate(self, seat: Seat, span: Span) -> Price {
@@ -80,6 +84,32 @@ pub fn Belief.hear_answers(edit self, turn: Turn, doubt: Doubt) {
     if seat == turn.quote.quoter { continue }
     @reweigh(seat, outlooks[seat], worth => chance_of(answer, turn.quote, worth, doubt))
   }
+}
+
+// Something that every bettor sees happen.
+pub type News = quoted(Quote) | answered(Turn) | held(Load)
+
+// The belief of someone who has taken in this news, in order, and nothing else.
+pub spec fn formed_by(news: [News], doubt: Doubt) -> Belief? {
+  latest = news.last() else return Belief.new()
+  earlier = try formed_by(news[..news.size - 1], doubt)
+  if earlier.after(latest, doubt) returns some(later) { return later }
+  none
+}
+
+// The result is optional only so that a proof needn't show that memory never runs out.
+fn Belief.after(self, news: News, doubt: Doubt) -> Belief? {
+  claim never panics
+  claim terminates
+
+  var belief = self
+  match news {
+    :quoted(quote) => belief.hear_quote(quote, doubt)
+    :answered(turn) => belief.hear_answers(turn, doubt)
+    :held(coins) => belief.see_bridge_hold(coins)
+  }
+
+  belief
 }
 
 // An estimate before it's rounded, with room for the errors of floats.

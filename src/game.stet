@@ -1,9 +1,10 @@
 // The order of play. A game keeps its bridge and its rivals private, so the code that talks to the
 // player can't show a hidden pleat until the collapse hands them over.
 import random
+import ./belief { News }
 import ./bridge { Bridge, Load, Seat, Span, min_load }
 import ./market { Answer, Ledger, Points, Price, Quote, Turn, is_recorded }
-import ./rival { Persona, Rival, pays }
+import ./rival { Persona, Rival, estimate_from, pays }
 
 pub type Stage = your_quote | your_answer(Quote) | round_over
 
@@ -18,6 +19,7 @@ pub type Game {
   pub readonly coins: Load,
   pub readonly ledger: Ledger,
   pub readonly stage: Stage,
+  pub readonly news: ProofOnly<List<News>> = proof_only([]),
 }
   // The pleats, and so the breaking load, are fixed before trading starts.
   claim every method { @bridge == old @bridge }
@@ -38,13 +40,38 @@ pub type Game {
     }
   }
 
+  // Every rival has heard all the news, and nothing else. Only a turn or a coin is news.
+  claim every at_seat in @rivals {
+    if at_seat is some(rival) { rival.heard == @news }
+  }
+
+  claim every pub method except [quote, answer] {
+    @news == old @news or @news == old @news + [News.held(@coins)]
+  }
+
   claim if @stage is :your_answer(quote) { quote.quoter != @your_seat }
+
+spec fn news_of(turn: Turn) -> [News] { [News.quoted(turn.quote), News.answered(turn)] }
+
+// Says that no rival traded unless its own estimate, once it had heard the quote, said that it
+// pays.
+spec fn pays_rivals(rivals: [Rival?; 4], turn: Turn) -> Bool {
+  every seat, at_seat in rivals {
+    if at_seat is some(rival) {
+      heard = rival.heard + [News.quoted(turn.quote)]
+      estimate_from(heard, rival.persona, seat, rival.span) is some(estimate)
+        and pays(turn.answers[seat], turn.quote, estimate)
+    }
+  }
+}
 
 // All that's revealed when the bridge falls.
 pub data Collapse { bridge: Bridge, held: Load, profits: List<Points>, diary: List<Entry> }
 
 // Folds a bridge and seats the bettors. The same seed always deals the same game.
 pub fn deal(seed: Int) -> Game {
+  claim result.news == []
+
   var rng = random.new(seed)
   folded = bridge.fold(edit rng)
   var personas: [Persona; 3] = [:ada, :bram, :cleo]
@@ -57,6 +84,9 @@ pub fn Game.new(folded: Bridge, your_seat: Seat, personas: [Persona; 3], bluff_s
   claim never panics
   claim terminates
   claim result.bridge == folded and result.coins == min_load and result.ledger == Ledger.new()
+
+  // So no rival has heard anything yet.
+  claim result.news == []
 
   var rivals: [Rival?; 4] = [none, none, none, none], rng = random.new(bluff_seed)
   for at, persona in personas {
@@ -89,6 +119,8 @@ pub fn Game.quote(edit self, price: Price) -> Turn {
   claim terminates
   claim result.quote == Quote { quoter: @your_seat, price }
   claim is_recorded(old @ledger, @ledger, result)
+  claim pays_rivals(old @rivals, result)
+  claim @news == old @news + news_of(result)
 
   @trade(Quote { quoter: @your_seat, price }, your_answer: :pass)
 }
@@ -99,6 +131,8 @@ pub fn Game.answer(edit self, answer: Answer) -> Turn {
   claim terminates
   claim old @stage == :your_answer(result.quote) and result.answers[@your_seat] == answer
   claim is_recorded(old @ledger, @ledger, result)
+  claim pays_rivals(old @rivals, result)
+  claim @news == old @news + news_of(result)
 
   :your_answer(quote) = @stage else panic("the caller checked the stage")
   @trade(quote, answer)
@@ -110,6 +144,8 @@ fn Game.trade(edit self, quote: Quote, your_answer: Answer) -> Turn {
   claim terminates
   claim result.quote == quote and result.answers[@your_seat] == your_answer
   claim is_recorded(old @ledger, @ledger, result)
+  claim pays_rivals(old @rivals, result)
+  claim @news == old @news + news_of(result)
 
   // The answers go into the accounts as they were given.
   claim before Ledger.record(_, recorded) {
@@ -117,18 +153,47 @@ fn Game.trade(edit self, quote: Quote, your_answer: Answer) -> Turn {
   }
 
   @diary.push(Entry { quote, estimate: @rivals[quote.quoter]?.estimate() })
-  for edit at_seat in @rivals {
-    if edit at_seat is some(rival) { rival.hear_quote(quote) }
-  }
-
+  tell_quote(edit @rivals, quote)
   turn = collect_answers(@rivals, quote, your_answer)
   @ledger.record(turn)
-  for edit at_seat in @rivals {
-    if edit at_seat is some(rival) { rival.hear_answers(turn) }
-  }
-
+  tell_answers(edit @rivals, turn)
+  @news = proof_only(@news + news_of(turn))
   @stage = if quote.quoter < 3 { turn_of(quote.quoter + 1, @rivals) } else { :round_over }
   turn
+}
+
+// Says that the same rivals are in the same seats, and that each has heard one more thing.
+spec fn have_heard(was: [Rival?; 4], now: [Rival?; 4], news: News) -> Bool {
+  every seat in 0..4 { has_heard(was[seat], now[seat], news) }
+}
+
+spec fn has_heard(was: Rival?, now: Rival?, news: News) -> Bool {
+  earlier = was else return now is none
+  now is some(later)
+    and later.heard == earlier.heard + [news]
+    and later.persona == earlier.persona
+    and later.seat == earlier.seat
+    and later.span == earlier.span
+}
+
+fn tell_quote(edit rivals: [Rival?; 4], quote: Quote) {
+  claim never panics
+  claim terminates
+  claim have_heard(old rivals, rivals, :quoted(quote))
+
+  for edit at_seat in rivals {
+    if edit at_seat is some(rival) { rival.hear_quote(quote) }
+  }
+}
+
+fn tell_answers(edit rivals: [Rival?; 4], turn: Turn) {
+  claim never panics
+  claim terminates
+  claim have_heard(old rivals, rivals, :answered(turn))
+
+  for edit at_seat in rivals {
+    if edit at_seat is some(rival) { rival.hear_answers(turn) }
+  }
 }
 
 fn collect_answers(rivals: [Rival?; 4], quote: Quote, your_answer: Answer) -> Turn {
@@ -162,6 +227,7 @@ pub fn Game.add_coin(edit self) -> Collapse? {
   // The bridge falls under the first coin over its breaking load, which doesn't count as held.
   claim (result is not none) == (old @coins == @bridge.breaking_load())
   claim if result is none { @coins == old @coins + 1 }
+  claim @news == if result is none { old @news + [News.held(@coins)] } else { old @news }
   claim if result is some(collapse) {
     collapse.bridge == @bridge
       and collapse.held == @bridge.breaking_load()
@@ -179,6 +245,7 @@ pub fn Game.add_coin(edit self) -> Collapse? {
   }
 
   @coins += 1
+  @news = proof_only(@news + [News.held(@coins)])
   for edit at_seat in @rivals {
     if edit at_seat is some(rival) { rival.see_bridge_hold(@coins) }
   }

@@ -1,6 +1,6 @@
 // A computer bettor. It's told its own span and what happens in public, and never the bridge.
 import random
-import ./belief { Belief, Doubt }
+import ./belief { Belief, Doubt, News, formed_by }
 import ./bridge { Load, Seat, Span }
 import ./market { Answer, Points, Price, Quote, Turn, points }
 
@@ -18,9 +18,15 @@ pub type Rival {
   pub readonly span: Span,
   bluff_seed: u64,
   belief: Belief,
+  pub readonly heard: ProofOnly<List<News>> = proof_only([]),
 }
-  // It keeps the seat and the pleats that it was dealt.
-  claim every method { @seat == old @seat and @span == old @span }
+  // It believes just what follows from all that it has heard.
+  claim formed_by(@heard, @persona.doubt) is some(formed) and identical(formed, @belief)
+
+  // It keeps the persona, the seat and the pleats that it was dealt.
+  claim every method {
+    @persona == old @persona and @seat == old @seat and @span == old @span
+  }
 
   // It's never told that the bridge held more than its own pleats can, so it always has an
   // estimate.
@@ -33,8 +39,16 @@ pub fn Rival.new(persona: Persona, seat: Seat, span: Span, bluff_seed: u64) -> R
 pub fn Rival.estimate(self) -> Price {
   claim never panics
   claim terminates
+  claim result == estimate_from(@heard, @persona, @seat, @span)
 
   @belief.estimate(@seat, @span)
+}
+
+// The estimate that follows from the news and one span of pleats, or none if they don't fit
+// together.
+pub spec fn estimate_from(news: [News], persona: Persona, seat: Seat, span: Span) -> Price? {
+  formed = try formed_by(news, persona.doubt)
+  if formed.coins <= span.sum() { formed.estimate(seat, span) } else { none }
 }
 
 pub fn Rival.quote(self) -> Quote {
@@ -81,21 +95,27 @@ pub fn Rival.answer(self, quote: Quote) -> Answer {
 pub fn Rival.hear_quote(edit self, quote: Quote) {
   claim never panics
   claim terminates
+  claim @heard == old @heard + [News.quoted(quote)]
 
   @belief.hear_quote(quote, @persona.doubt)
+  @heard = proof_only(@heard + [News.quoted(quote)])
 }
 
 pub fn Rival.hear_answers(edit self, turn: Turn) {
   claim never panics
   claim terminates
+  claim @heard == old @heard + [News.answered(turn)]
 
   @belief.hear_answers(turn, @persona.doubt)
+  @heard = proof_only(@heard + [News.answered(turn)])
 }
 
 pub fn Rival.see_bridge_hold(edit self, coins: Load) {
   require coins <= @span.sum()
   claim never panics
   claim terminates
+  claim @heard == old @heard + [News.held(coins)]
 
   @belief.see_bridge_hold(coins)
+  @heard = proof_only(@heard + [News.held(coins)])
 }
