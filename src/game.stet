@@ -49,7 +49,34 @@ pub type Game {
     @news == old @news or @news == old @news + [News.held(@coins)]
   }
 
+  // The diary's last quote for a seat is the last one that everybody heard from it.
+  claim every seat in 0..4 { last_in(@diary, seat) == last_quoted(@news, seat) }
+
+  // The quote that you're asked about is the rival's own.
   claim if @stage is :your_answer(quote) { quote.quoter != @your_seat }
+  claim if @stage is :your_answer(quote) {
+    @rivals[quote.quoter] is some(rival) and quote == rival.quote()
+  }
+
+pub spec fn last_quoted(news: [News], seat: Int) -> Price? {
+  latest = try news.last()
+  if latest is :quoted(quote) and quote.quoter == seat { return quote.price }
+  last_quoted(news[..news.size - 1], seat)
+}
+
+spec fn last_in(diary: [Entry], seat: Int) -> Price? {
+  diary.last_where(entry => entry.quote.quoter == seat)?.quote.price
+}
+
+// Says that two games differ only in what you aren't meant to know.
+pub spec fn looks_the_same(a: Game, b: Game) -> Bool {
+  a.your_seat == b.your_seat
+    and a.bridge.span(a.your_seat) == b.bridge.span(b.your_seat)
+    and a.coins == b.coins
+    and a.ledger == b.ledger
+    and a.news == b.news
+    and every seat in 0..4 { a.rivals[seat]?.persona == b.rivals[seat]?.persona }
+}
 
 spec fn news_of(turn: Turn) -> [News] { [News.quoted(turn.quote), News.answered(turn)] }
 
@@ -109,6 +136,9 @@ pub fn Game.your_span(self) -> Span { @bridge.span(@your_seat) }
 pub fn Game.persona_at(self, seat: Seat) -> Persona? { @rivals[seat]?.persona }
 
 pub fn Game.last_price(self, seat: Seat) -> Price? {
+  // It's the price that was quoted in public, and never what the rival thought.
+  claim result == last_quoted(@news, seat)
+
   @diary.last_where(entry => entry.quote.quoter == seat)?.quote.price
 }
 

@@ -1,8 +1,8 @@
 // The words that the player reads. Each function returns whole lines.
-import ./belief { Belief }
+import ./belief { Belief, News, formed_by }
 import ./bridge { Seat, min_load }
-import ./game { Collapse, Entry, Game }
-import ./market { Points, Quote, Turn }
+import ./game { Collapse, Entry, Game, looks_the_same }
+import ./market { Points, Price, Quote, Turn, points }
 import ./picture
 
 pub const rules = """
@@ -26,6 +26,17 @@ pub const rules = """
   Type help to see this again, or quit to stop trading and watch it fall.
   """
 
+// Until the collapse, the words don't depend on a hidden pleat, or on what a rival really thinks.
+// That main prints nothing else is only tested.
+pub proof fn keeps_secrets(a: Game, b: Game, quote: Quote, turn: Turn) {
+  require looks_the_same(a, b)
+
+  claim round(a) == round(b)
+  claim ask_for_answer(a, quote) == ask_for_answer(b, quote)
+  claim answers(a, turn) == answers(b, turn)
+  claim coin_held(a) == coin_held(b)
+}
+
 pub fn round(game: Game) -> List<Text> {
   var lines: List<Text> = ["", "=== Round {game.coins - min_load + 1}: {game.coins} coins ===", ""]
   lines += picture.standing(game.coins, game.your_seat, game.your_span())
@@ -39,10 +50,21 @@ pub fn round(game: Game) -> List<Text> {
 }
 
 fn hint(game: Game) -> Text {
+  "Going by your pleats and the coins alone, a ticket is worth about {worth_alone(game)}."
+}
+
+fn worth_alone(game: Game) -> Price {
+  claim never panics
+
+  // It's the estimate of someone who has only seen the coins. Their doubt makes no difference.
+  claim formed_by([News.held(game.coins)], 1) is some(formed)
+    and result == formed.estimate(game.your_seat, game.your_span())
+
+  claim result >= points(game.coins)
+
   var unswayed = Belief.new()
   unswayed.see_bridge_hold(game.coins)
-  worth = unswayed.estimate(game.your_seat, game.your_span())
-  "Going by your pleats and the coins alone, a ticket is worth about {worth}."
+  unswayed.estimate(game.your_seat, game.your_span())
 }
 
 fn your_stake(game: Game) -> List<Text> {
