@@ -174,7 +174,6 @@ fn normalize(edit chances: Chances) {
   prove every i in 0..span_count { chances[i] <= total }
   for at in 0..span_count {
     invariant every i in 0..at { least_chance <= chances[i] <= 1.0 }
-    invariant every i in at..span_count { 0.0 <= chances[i] <= total }
 
     chances[at] = max(chances[at] / total, least_chance)
   }
@@ -205,7 +204,6 @@ fn Belief.outlook(self, seat: Seat) -> Outlook {
   for coins in @coins..max_load + 1 {
     invariant flanks.size == coins - @coins
     invariant if flanks.size > 0 { identical(flanks[0], @flanks(seat, @coins)) }
-    invariant every more, later in flanks { follows(later, @flanks(seat, @coins), more) }
 
     proof flanks_follow(self, seat, coins)
     flanks.push(@flanks(seat, coins))
@@ -222,11 +220,7 @@ fn Belief.flanks(self, seat: Seat, coins: Load) -> Flanks {
   claim identical(result.right, flank(self, coins, :right, 3 - seat))
 
   var left = certain, right = certain
-  for other in 0..seat {
-    invariant identical(left, flank(self, coins, :left, other))
-
-    left = cross_span(left, @chances[other], coins, :left)
-  }
+  for other in 0..seat { left = cross_span(left, @chances[other], coins, :left) }
 
   for other in reverse seat + 1..4 {
     invariant identical(right, flank(self, coins, :right, 4 - other))
@@ -271,9 +265,9 @@ fn cross_pleat(pairs: Pairs, coins: Int) -> Pairs {
 
   var next = no_chance
   for at, [a, b, c] in all_spans {
+    // This is the same sum as in `cross_span`, so the two share their lemmas.
     invariant identical(next, carried(pairs, ones, coins, :left, at))
 
-    prove identical(ones[at], 1.0)
     prove identical(pairs[a][b] * ones[at], pairs[a][b])
     if a + b + c >= coins { next[b][c] += pairs[a][b] }
   }

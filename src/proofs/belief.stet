@@ -160,9 +160,6 @@ proof fn carried_keeps(
 proof fn strong_spans_are_last(b: Int, c: Int) {
   require 1 <= b <= 9, 1 <= c <= 9
   claim all_spans[648 + 9 * (b - 1) + c - 1] == [9, b, c]
-  prove every x in 1..10 {
-    every y in 1..10 { all_spans[648 + 9 * (x - 1) + y - 1] == [9, x, y] }
-  }
 }
 
 proof fn pleat_keeps(pairs: Pairs, coins: Load, b: Int, c: Int) {
@@ -216,7 +213,6 @@ proof fn span_keeps(behind: Pairs, chances: Chances, coins: Load, from: End, b: 
   last_two = carried(behind, chances, coins, from, span_count)
   carried_is_small(behind, chances, coins, from, 1e18, span_count)
   carried_is_small(last_two, ones, coins, :left, 1e21, span_count)
-  strong_spans_are_last(9, 9)
   carried_keeps(behind, chances, coins, from, span_count - 1, 9, 9, span_count)
   pleat_keeps(last_two, coins, 9, b)
   pleat_keeps(cross_pleat(last_two, coins), coins, b, c)
@@ -264,11 +260,6 @@ proof fn flanks_follow(belief: Belief, seat: Seat, coins: Load) {
 
   flank_is_sound(belief, coins, belief.coins, :left, seat)
   flank_is_sound(belief, coins, belief.coins, :right, 3 - seat)
-  unfold follows(
-    belief.flanks(seat, coins),
-    belief.flanks(seat, belief.coins),
-    coins - belief.coins,
-  )
 }
 
 proof fn holding_falls(later: Flanks, today: Flanks, more: Int, span: Span) {
@@ -277,7 +268,6 @@ proof fn holding_falls(later: Flanks, today: Flanks, more: Int, span: Span) {
   claim if span.sum() >= today.coins { 1e-55 <= today.chance_of_holding(span) <= 1e55 }
   claim if span.sum() < today.coins + more { later.chance_of_holding(span) == 0.0 }
 
-  unfold follows(later, today, more)
   [a, b, c] = span
   product_is_ordered(later.left[a][b], today.left[a][b], later.right[c][b], today.right[c][b])
 }
@@ -295,7 +285,6 @@ proof fn one_more_is_within(total: F64, next: F64, count: Int, each: F64) {
 proof fn average_is_within(further: F64, survived: F64, coins: Load, most: Load) {
   require is_within(further, most - coins, survived), 1e-55 <= survived <= 1e55
   claim F64(coins) <= F64(coins) + further / survived <= F64(most) + 0.01
-  prove 0.0 <= further / survived <= F64(most - coins) + 0.005
 }
 
 proof fn rounds_within(load: F64, least: Load, most: Load) {
