@@ -34,29 +34,51 @@ A game lasts about seven rounds. The estimate on your screen ignores the trading
 don't, so you'll lose to them if you trust it.
 
 ## What's proved
-- No move changes the pleats. The bridge holds exactly as many coins as its weakest three pleats in a
-  row, and falls under the next.
-- Each turn moves just the tickets and points that its answers ask for, at half a point from the
-  quoted price. Your quote and your answer are taken as given.
-- At the collapse, each ticket pays one point for each coin held, and the profits and losses add up
-  to exactly zero.
-- A rival answers "buy" or "sell" only when its own estimate says that the trade pays, and always
-  does when the estimate promises more than 0.2.
-- Each rival is dealt the pleats at its own seat, and never quotes a price that those pleats, or the
-  coins that it's been told of, rule out. That it's told of each coin, quote and trade is only tested.
+- **The bridge.** No move changes the pleats. The bridge holds exactly as many coins as its weakest
+  three pleats in a row, and falls under the next.
+- **Trades.** Everyone starts with nothing. Each turn moves just the tickets and points that its
+  answers ask for, at half a point from the quoted price, and nothing else moves any. Your quote or
+  answer is the one that was last read from you, and is used at most once. Only `b` and `buy` mean
+  buy, and only `s` and `sell` mean sell. Reading a line, tidying its case and spaces, and turning it
+  into a price are only tested.
+- **Profits.** At the collapse, each ticket pays one point for each coin held, and the profits and
+  losses add up to exactly zero.
+- **What a rival knows.** Each rival is dealt the pleats at its own seat. It hears every quote, every
+  answer and every coin that's held, in order, and nothing else. Its estimate is worked out from
+  those and its own pleats alone. How far each of them moves the estimate, if at all, is only tested,
+  and so is that Bram's choice of bluff owes nothing to the others' pleats.
+- **What a rival does.** It accepts a quote only when its estimate, after hearing that quote, says
+  that the trade pays, and it always answers "buy" or "sell" when that promises more than 0.2. It
+  never quotes a price that its pleats or the coins rule out, or accepts a trade that they show
+  can't gain.
+- **What you see.** Before the collapse, the rounds' screens, the rivals' questions and the lines
+  about answers and coins are the same in any two games that differ only in the others' pleats and
+  private thoughts. The price that the "quoted" row looks up is the last one quoted in public, and
+  the hint's estimate comes from your pleats and today's coins. That the words are right, and that
+  nothing else is printed, are only tested.
+- **It finishes.** Whatever has been said, an estimate comes out, and is no less than the coins held
+  and no more than the bettor's own three pleats could hold. A rival's quote and its answer always
+  finish without a panic. So do a whole turn and a coin, unless the accounts overflow.
+
+`stet prove --list-claims` says "no trial run returned" of claims that need an estimate. Its trial
+runs have a limit on their steps, and an estimate takes up to 160,000 passes of a loop. That doesn't
+weaken them, since those calls are proved to finish.
 
 ## What's only tested
-- That the estimates are right. They match a count of every possible bridge in small cases, move with
-  quotes, trades and survival, and never lead a rival to accept a certain loss.
-- That nobody peeks. A rival that's given only its own pleats and the public record makes the same
-  moves as the one in the game, your pleats don't change the rivals' moves, and hidden pleats don't
-  change your first screen.
-- The order of play, reading your lines, and all that's printed. One test settles whole games again
-  from the printed trades and strengths.
+- That the estimates are right. They match a count of every possible bridge in small cases, and each
+  quote and answer is weighed by Bayes' rule. In a game, every rival thinks more of a ticket after a
+  purchase than after a sale, and more as the bridge survives.
+- That a rival in another room, given only its own pleats and the public record, makes the same moves
+  as the one in the game, bluffs included.
+- The order of play, reading your lines, and the words that are printed. An onlooker who knows only
+  your pleats, your typing and the rivals' public moves accounts for every line before the collapse.
+  Whole games are then settled again from the printed trades and strengths.
 
-That an estimate is between 3 and 27 is checked on every call.
+That the accounts don't overflow is checked as the game runs. It has at most 100 turns, which can't
+come near that.
 
 ## The code
 In src/, `bridge` and `market` have the rules, `belief` makes estimates by Bayes' rule, `rival` acts
 on them, and `game` keeps the order of play. `picture` and `screen` write the lines that `main`
-prints, and `player` reads the replies.
+prints, and `player` reads the replies. src/proofs/ has the lemmas that show why an estimate always
+comes out.
