@@ -61,7 +61,7 @@ don't, so you'll lose to them if you trust it.
   finish without a panic. So do a whole turn and a coin, unless the accounts overflow.
 
 `stet prove --list-claims` says "no trial run returned" of claims that need an estimate. Its trial
-runs have a limit on their steps, and an estimate takes up to 160,000 passes of a loop. That doesn't
+runs have a limit on their steps, and an estimate takes some 160,000 passes of a loop. That doesn't
 weaken them, since those calls are proved to finish.
 
 ## What's only tested

@@ -52,7 +52,8 @@ pub fn Belief.estimate(self, seat: Seat, span: Span) -> Price {
   claim 10 * @coins <= result.units <= 10 * span.sum()
 
   load = @outlook(seat).expected_load(span) else panic("a span that's strong enough is possible")
-  proof rounds_within(load, @coins, span.sum())
+  proof rounds_above(load, @coins)
+  proof rounds_below(load, span.sum())
   Points.units(Int((10.0 * load).round_half_even()))
 }
 

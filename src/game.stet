@@ -97,7 +97,7 @@ pub data Collapse { bridge: Bridge, held: Load, profits: List<Points>, diary: Li
 
 // Folds a bridge and seats the bettors. The same seed always deals the same game.
 pub fn deal(seed: Int) -> Game {
-  claim result.news == []
+  claim result.news == [] and result.coins == min_load and result.ledger == Ledger.new()
 
   var rng = random.new(seed)
   folded = bridge.fold(edit rng)

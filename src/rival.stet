@@ -111,7 +111,7 @@ pub fn Rival.hear_answers(edit self, turn: Turn) {
 }
 
 pub fn Rival.see_bridge_hold(edit self, coins: Load) {
-  require coins <= @span.sum()
+  proved require coins <= @span.sum()
   claim never panics
   claim terminates
   claim @heard == old @heard + [News.held(coins)]

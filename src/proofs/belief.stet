@@ -287,9 +287,12 @@ proof fn average_is_within(further: F64, survived: F64, coins: Load, most: Load)
   claim F64(coins) <= F64(coins) + further / survived <= F64(most) + 0.01
 }
 
-proof fn rounds_within(load: F64, least: Load, most: Load) {
-  require F64(least) <= load <= F64(most) + 0.01
-  claim 30.0 <= (10.0 * load).round_half_even() <= 270.0
+proof fn rounds_above(load: Worth, least: Load) {
+  require F64(least) <= load
   claim 10 * least <= Int((10.0 * load).round_half_even()) by { cases least }
+}
+
+proof fn rounds_below(load: Worth, most: Load) {
+  require load <= F64(most) + 0.01
   claim Int((10.0 * load).round_half_even()) <= 10 * most by { cases most }
 }
