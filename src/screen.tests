@@ -18,6 +18,19 @@ test "a round shows what you stand to win or lose" {
     == ["If the next coin breaks it, you end on -49.5. Each that it holds gains you 3."]
 }
 
+test "a huge stake still fits on one line" {
+  var game = Game(Bridge { pleats: [9; 12] }, 0, [:ada, :bram, :cleo], 0)
+  while game.ledger.accounts[0].tickets > -130 {
+    match game.stage {
+      :your_quote => _ = game.quote(3)
+      :your_answer(_) => _ = game.answer(:sell)
+      :round_over => expect game.add_coin() is none
+    }
+  }
+
+  expect your_stake(game)[0].size <= 80
+}
+
 test "the first screen is the same whatever the hidden pleats are" (
   one: Bridge,
   other: Bridge,
