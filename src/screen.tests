@@ -1,4 +1,5 @@
 import ./bridge { Bridge }
+import ./market { Answer }
 
 const folded = Bridge { pleats: [9, 8, 7, 2, 3, 4, 4, 4, 5, 5, 6, 7] }
 
@@ -29,6 +30,32 @@ test "a huge stake still fits on one line" {
   }
 
   expect your_stake(game)[0].size <= 80
+}
+
+// Makes the same move on every turn, which runs up the largest accounts, and returns the screens.
+fn screens_of(take game: Game, price: Price, answer: Answer) -> List<Text> {
+  var lines = round(game)
+  loop {
+    match game.stage {
+      :your_quote => {
+        turn = game.quote(price)
+        lines += [ask_for_quote(), answers(game, turn)]
+      }
+      :your_answer(quote) => {
+        turn = game.answer(answer)
+        lines += [ask_for_answer(game, quote), answers(game, turn)]
+      }
+      :round_over => {
+        if game.add_coin() is some(fall) { return lines + collapse(game, fall) }
+        lines += [coin_held(game)] + round(game)
+      }
+    }
+  }
+}
+
+test "every line of the longest game fits in 80 columns, however you play" {
+  game = Game(Bridge { pleats: [9; 12] }, each(0, 3), [:ada, :bram, :cleo], 0)
+  for line in screens_of(game, each(3, 15, 27), each(Answer.all)) { expect line.size <= 80 }
 }
 
 test "the first screen is the same whatever the hidden pleats are" (
