@@ -29,5 +29,6 @@ SPEC.md is a brief, so these were decided here.
 - A line that isn't understood costs nothing, and the question is asked again.
 - The end of the input is the same as `quit`. A quote that's still open lapses, and earlier trades are settled at the breaking load.
 - The biggest profit wins. Of equally weak stretches, the leftmost is drawn as the one that gave way.
+- Every line of a game fits in 80 columns.
 - The seed is only printed after the collapse.
 - The exit code is 0 after a game, and 2 for a wrong option or input that can't be read.

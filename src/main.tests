@@ -154,7 +154,7 @@ fn Onlooker.see_screen(edit self, coins: Load) {
     profit = @cash[@you] + market.points(coins * tickets)
     stake = "If the next coin breaks it, you end on {plus(profit > 0)}{profit}."
     trend = if tickets > 0 { "gains you {tickets}" } else { "costs you {-tickets}" }
-    @see(["{stake} Each that it holds {trend}."])
+    @see(["{stake} Each it holds {trend}."])
   }
 
   @see([""])

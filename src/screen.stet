@@ -72,9 +72,7 @@ fn your_stake(game: Game) -> List<Text> {
   profit = signed(game.ledger.profits(game.coins)[game.your_seat])
   if tickets == 0 { return [] }
   trend = if tickets > 0 { "gains" } else { "costs" }
-  [
-    "If the next coin breaks it, you end on {profit}. Each that it holds {trend} you {tickets.abs()}.",
-  ]
+  ["If the next coin breaks it, you end on {profit}. Each it holds {trend} you {tickets.abs()}."]
 }
 
 pub fn ask_for_quote() -> Text { "Your quote. At what price will you trade?" }

@@ -16,7 +16,7 @@ test "a round shows what you stand to win or lose" {
   expect your_stake(game) == []
   _ = game.quote(20)  // All three sell to you at 19.5.
   expect your_stake(game)
-    == ["If the next coin breaks it, you end on -49.5. Each that it holds gains you 3."]
+    == ["If the next coin breaks it, you end on -49.5. Each it holds gains you 3."]
 }
 
 test "a huge stake still fits on one line" {
