@@ -72,7 +72,7 @@ weaken them, since those calls are proved to finish.
   as the one in the game, bluffs included.
 - The order of play, reading your lines, and the words that are printed. An onlooker who knows only
   your pleats, your typing and the rivals' public moves accounts for every line before the collapse.
-  Whole games are then settled again from the printed trades and strengths.
+  With the revealed strengths, it then checks the quotes, accounts and winner that the collapse shows.
 
 That the accounts don't overflow is checked as the game runs. It has at most 100 turns, which can't
 come near that.

@@ -1,7 +1,7 @@
 // These tests run the real main on a simulated machine.
 import server/scenarios { becomes_true, run_command, start_command }
 import ./belief { Belief }
-import ./bridge { Load, Seat, Span }
+import ./bridge { Bridge, Load, Seat, Span }
 import ./market { Answer, Points, Price }
 import ./picture
 
@@ -59,6 +59,12 @@ test "quitting doesn't escape a bad trade" with scenarios {
     expect output.contains("You buy at 10.5.") and output.contains("It held 6 coins")
     expect cells(ending(output), "profit")[1] == "-4.5"
     expect output == play_seven("b\n")
+  })
+}
+
+test "the collapse shows up Bram's bluff" with scenarios {
+  with_tool(() => {
+    expect cells(play_seven("p\n9\np\ns\n"), "round 1") == ["10.0", "9.0", "6.0 (5.5)", "7.9"]
   })
 }
 
@@ -124,7 +130,7 @@ type Onlooker {
   names: List<Text>,
   you: Seat,
   span: Span,
-  quoted: [Points; 4] = [0; 4],
+  quotes: List<Points> = [],  // of every finished turn
   tickets: [Int; 4] = [0; 4],
   cash: [Points; 4] = [0; 4],
 }
@@ -140,8 +146,8 @@ fn Onlooker.see_screen(edit self, coins: Load) {
   @see(picture.standing(coins, @you, @span))
   @see([picture.seat_row("", seat => @names[seat])])
   if coins > 3 {
-    @see([picture.seat_row("quoted", seat => "{@quoted[seat]}")])
-    @see([picture.seat_row("tickets", seat => "{plus(@tickets[seat] > 0)}{@tickets[seat]}")])
+    @see([picture.seat_row("quoted", seat => "{@quotes.last_items(4)[seat]}")])
+    @see_tickets()
   }
 
   var belief = Belief.new()
@@ -152,13 +158,19 @@ fn Onlooker.see_screen(edit self, coins: Load) {
   tickets = @tickets[@you]
   if tickets != 0 {
     profit = @cash[@you] + market.points(coins * tickets)
-    stake = "If the next coin breaks it, you end on {plus(profit > 0)}{profit}."
+    stake = "If the next coin breaks it, you end on {signed(profit)}."
     trend = if tickets > 0 { "gains you {tickets}" } else { "costs you {-tickets}" }
     @see(["{stake} Each it holds {trend}."])
   }
 
   @see([""])
 }
+
+fn Onlooker.see_tickets(edit self) {
+  @see([picture.seat_row("tickets", seat => "{plus(@tickets[seat] > 0)}{@tickets[seat]}")])
+}
+
+fn signed(points: Points) -> Text { "{plus(points > 0)}{points}" }
 
 fn plus(is_positive: Bool) -> Str {
   if is_positive { "+" } else { "" }
@@ -212,7 +224,7 @@ fn Onlooker.see_answers(edit self, quoter: Seat, price: Points, yours: Answer) {
     @cash[quoter] += paid * bought
   }
 
-  @quoted[quoter] = price
+  @quotes.push(price)
   @see([line, ""])
 }
 
@@ -231,19 +243,68 @@ fn Onlooker.see_round(edit self, coins: Load) -> Bool {
   true
 }
 
-// Accounts for every line before the collapse.
-fn look_on(output: Str, typed: [Line]) {
-  names = cells(ending(output), "")
-  you = names.find("You") else panic("you have no seat")
-  yours = revealed_pleats(output)[3 * you..3 * you + 3].map(pleat => pleat.to_int(:down))
-  var onlooker = Onlooker {
-    printed: Deque(),
-    typed: Deque(),
-    names,
-    you,
-    span: [yours[0], yours[1], yours[2]],
+// Only Bram's quote may come with what he really thought, which is within 1.5 of it. Returns true
+// if it did.
+fn Onlooker.see_past_quotes(edit self, round: Int, prices: [Points]) -> Bool {
+  label = "round {round}"
+  var row = prices.map(price => "{price}"), has_bluff = false
+  for seat, cell in cells(@peek(), label) {
+    (_, some(bracketed)) = cell.cut('(') else continue
+    thought = number(bracketed.trim_suffix(")"))
+    expect @names[seat] == "Bram" and 0 < (thought - prices[seat]).abs() <= 1.5
+    row[seat].add(" ({thought})")
+    has_bluff = true
   }
 
+  @see([picture.seat_row(label, seat => row.get(seat) else "")])
+  has_bluff
+}
+
+fn Onlooker.see_verdict(edit self, profits: [Points]) {
+  verdict = @printed.pop_front() else panic("the verdict is missing")
+  best = profits.max() else panic("there are four bettors")
+  if best == 0 {
+    expect verdict == "Everyone breaks even."
+    return
+  }
+
+  (winners, rest) = verdict.cut_text(" with ")
+  for seat, name in @names { expect winners.contains(name) == (profits[seat] == best) }
+  yours = profits[@you]
+  expect rest == if yours == best { "+{best}!" } else { "+{best}. You end on {signed(yours)}." }
+}
+
+fn Onlooker.see_collapse(edit self, revealed: Bridge, held: Load) {
+  @see(["Coin {held + 1} goes on... and the bridge COLLAPSES!", ""])
+  @see(picture.fallen(revealed))
+  @see([picture.seat_row("", seat => @names[seat])])
+  var round = 0, has_bluff = false
+  quotes = copy @quotes
+  for prices in quotes.chunks(4) {
+    round += 1
+    if @see_past_quotes(round, prices) { has_bluff = true }
+  }
+
+  profits = List.filled_by(4, seat => @cash[seat] + market.points(held * @tickets[seat]))
+  @see([picture.rule_row()])
+  @see_tickets()
+  @see([picture.seat_row("cash", seat => signed(@cash[seat]))])
+  @see([picture.seat_row("profit", seat => signed(profits[seat])), ""])
+  if has_bluff {
+    @see(["After each bluff, in brackets, is what the rival really thought."])
+  }
+
+  @see(["It held {held} coins, so each ticket pays {held} points."])
+  @see_verdict(profits)
+}
+
+// Accounts for every line of a game.
+fn look_on(output: Str, seed: Int, typed: [Line]) {
+  names = cells(ending(output), "")
+  you = names.find("You") else panic("you have no seat")
+  var revealed = Bridge { pleats: [1; 12] }
+  for at, pleat in revealed_pleats(output) { revealed.pleats[at] = pleat.to_int(:down) }
+  var onlooker = Onlooker { printed: Deque(), typed: Deque(), names, you, span: revealed.span(you) }
   for line in output.lines() { onlooker.printed.push_back(line) }
   for line in typed { onlooker.typed.push_back(line) }
   onlooker.see(screen.rules.lines().map(line => "{line}"))
@@ -251,17 +312,24 @@ fn look_on(output: Str, typed: [Line]) {
   var is_trading = true
   for coins in 3..=27 {
     is_trading = is_trading and onlooker.see_round(coins)
-    if onlooker.peek() == "Coin {coins + 1} goes on... and the bridge COLLAPSES!" { break }
+    if onlooker.peek().ends_with("COLLAPSES!") {
+      onlooker.see_collapse(revealed, coins)
+      break
+    }
+
     onlooker.see(["Coin {coins + 1} goes on... and the bridge holds."])
   }
+
+  onlooker.see(["To play this bridge again, add --seed {seed}"])
+  expect onlooker.printed.is_empty()
 }
 
 fn play_and_check(seed: Int, lines: [Line]) {
   typed = List.filled(30, copy lines).join([])
   with_tool(() => {
     run = run_command("--seed={seed}", input: typed.map(line => "{line.text}\n").join(""))
-    expect run.exit_code == 0
-    look_on(run.stdout, typed)
+    expect run.exit_code == 0 and run.stderr == ""
+    look_on(run.stdout, seed, typed)
     audit(run.stdout)
   })
 }
