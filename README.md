@@ -69,7 +69,9 @@ weaken them, since those calls are proved to finish.
   quote and answer is weighed by Bayes' rule. In a game, every rival thinks more of a ticket after a
   purchase than after a sale, and more as the bridge survives.
 - That a rival in another room, given only its own pleats and the public record, makes the same moves
-  as the one in the game, bluffs included.
+  as the one in the game, bluffs included. Over 4,000 deals, neither the seating nor the direction of
+  Bram's first bluff goes with any pleat or with the breaking load.
+- That Ada, Bram and Cleo differ as the game says they do.
 - The order of play, reading your lines, and the words that are printed. An onlooker who knows only
   your pleats, your typing and the rivals' public moves accounts for every line before the collapse.
   With the revealed strengths, it then checks the quotes, accounts and winner that the collapse shows.

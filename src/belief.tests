@@ -54,6 +54,13 @@ test "an estimate is the average load of the bridges that are still possible" (
   }
 }
 
+test "an estimate is rounded to the nearest tenth" (turn: Turn, seat: Seat, span: Span) {
+  var belief = Belief.new()
+  belief.hear_answers(turn, 1)
+  load = belief.outlook(seat).expected_load(span) else panic("every span holds three coins")
+  expect (F64(belief.estimate(seat, span).units) - 10.0 * load).abs() <= 0.5
+}
+
 test "weak pleats lower an estimate, and cap it" {
   belief = Belief.new()
   expect belief.estimate(1, [1, 1, 1]) == 3

@@ -158,3 +158,32 @@ test "the strongest bridge lasts 25 rounds, and the weakest lasts one" {
   expect play(Game(Bridge { pleats: [9; 12] }, 0, seating, 1), moves).0.size == 25
   expect play(Game(Bridge { pleats: [1; 12] }, 0, seating, 1), moves).0.size == 1
 }
+
+// The other tests make their own games, so only this one would notice if `deal` let a secret slip.
+test "the seating and Bram's bluff say nothing about any pleat, or about the breaking load" {
+  set_time_limit(120s)
+
+  // By what's seen, which secret it's compared with and that secret's value.
+  var tosses = Map<(Text, Int, Int), List<Bool>>()
+  for seed in 0..4000 {
+    game = deal(seed)
+    bram = game.rivals.filter_map(at_seat => at_seat).first_where(rival => rival.persona == :bram)
+      else panic("Bram has a seat")
+    var seen: List<(Text, Bool)> = [("you", game.your_seat < 2), ("Bram", bram.seat < 2)]
+
+    // With weaker pleats, he has no room to bluff both ways.
+    if bram.span.sum() >= 12 { seen.push(("bluff", bram.quote().price > bram.estimate())) }
+    secrets = game.bridge.pleats.map(pleat => Int(pleat)) + [game.bridge.breaking_load()]
+    for (what, is_heads) in seen {
+      for which, value in secrets {
+        tosses.get_or_insert((what, which, value), []).push(is_heads)
+      }
+    }
+  }
+
+  expect tosses.count((_, results) => results.size >= 200) > 3 * 12 * 9
+  for _, results in tosses {
+    heads = results.count(is_heads => is_heads)
+    if results.size >= 200 { expect 35 * results.size < 100 * heads < 65 * results.size }
+  }
+}

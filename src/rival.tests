@@ -59,6 +59,42 @@ test "Bram bluffs both ways" {
     bluffs.push(rival.quote().price - rival.estimate())
   }
 
-  expect bluffs.min() == -Persona.bram.bluff
-  expect bluffs.max() == Persona.bram.bluff
+  expect bluffs.min() == -1.5
+  expect bluffs.max() == 1.5
+}
+
+test "Bram doesn't keep to one bluff, which you could learn to allow for" {
+  var rival = Rival(:bram, 0, [9, 9, 9], u64(each(0..20))), bluffs = Set<Int>()
+  for coins in 3..=12 {
+    rival.see_bridge_hold(coins)
+    bluffs.add((rival.quote().price - rival.estimate()).units)
+  }
+
+  expect bluffs.size >= 5
+}
+
+test "Cleo only trades for a gain of more than 0.2" {
+  rival = Rival(:cleo, 1, [5, 5, 5], 0)
+  offsets: List<Points> = [-0.8, -0.7, 0.7, 0.8]
+  answers = offsets.map(offset => {
+    rival.answer(Quote { quoter: 0, price: rival.estimate() + offset })
+  })
+
+  expect answers == [:buy, :pass, :pass, :sell]
+}
+
+test "Ada is swayed most by a low quote and the sales that follow, and Cleo least" {
+  turn = Turn {
+    quote: Quote { quoter: 0, price: each(5, 7, 9) },
+    answers: [:pass, :sell, :sell, :pass],
+  }
+
+  estimates = [Persona.ada, Persona.bram, Persona.cleo].map(persona => {
+    var rival = Rival(persona, 3, [9, 9, 9], 0)
+    rival.hear_quote(turn.quote)
+    rival.hear_answers(turn)
+    rival.estimate()
+  })
+
+  expect estimates[0] < estimates[1] < estimates[2] < Belief.new().estimate(3, [9, 9, 9])
 }
