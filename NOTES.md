@@ -27,8 +27,9 @@ SPEC.md is a brief, so these were decided here.
 - A rival hears a quote, and updates its estimate, before it answers. Estimates are rounded to a tenth.
 - Ada and Cleo quote their estimates, and Bram strays up to 1.5 from his. Ada is swayed most by what others do, and Cleo least. Cleo only trades for a gain of more than 0.2.
 - A line that isn't understood costs nothing, and the question is asked again.
-- The end of the input is the same as `quit`. A quote that's still open lapses, and earlier trades are settled at the breaking load.
+- `q` is short for `quit`, and `h` or `?` for `help`. Capitals, and spaces around a reply, make no difference.
+- The end of the input is the same as `quit`. A quote that's still open lapses, and isn't listed after the collapse. Earlier trades are settled at the breaking load.
 - The biggest profit wins. Of equally weak stretches, the leftmost is drawn as the one that gave way.
 - Every line of a game fits in 80 columns.
 - The seed is only printed after the collapse.
-- The exit code is 0 after a game, and 2 for a wrong option or input that can't be read.
+- The exit code is 0 after a game, and 2 for a wrong option or input that can't be read, which ends the game unsettled. It's 101 if the output couldn't be written, and 141 if its pipe was closed.

@@ -23,6 +23,12 @@ test "a seed repeats its game, and a new game says what its seed was" with scena
   })
 }
 
+test "each new game has a seed of its own" with scenarios {
+  with_tool(() => {
+    expect Set.of(List.filled_by(5, _ => run_command("").stdout)).size == 5
+  })
+}
+
 test "a wrong option is refused" with scenarios {
   with_tool(() => {
     expect run_command("--seed soon").exit_code == 2
@@ -59,6 +65,14 @@ test "quitting doesn't escape a bad trade" with scenarios {
     expect output.contains("You buy at 10.5.") and output.contains("It held 6 coins")
     expect cells(ending(output), "profit")[1] == "-4.5"
     expect output == play_seven("b\n")
+  })
+}
+
+test "quit and help have short forms, at either kind of question" with scenarios {
+  before = each("", "b\n")
+  with_tool(() => {
+    expect play_seven("{before}q\n8\nb\n") == play_seven(before)
+    expect play_seven("{before}h\n?\n") == play_seven("{before}help\nhelp\n")
   })
 }
 

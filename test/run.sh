@@ -20,3 +20,10 @@ done
 { head -c 20000000 /dev/zero | tr '\0' '\377'; echo; moves; } | "$PROGRAM" --seed 7 > noisy
 moves | "$PROGRAM" --seed 7 > out
 [ "$(grep '^profit' noisy)" = "$(grep '^profit' out)" ]
+
+# Input that can't be read isn't taken for quitting.
+code=0
+"$PROGRAM" --seed 7 < . > out 2> errors || code=$?
+[ "$code" = 2 ]
+grep -q 'standard input' errors
+if grep 'COLLAPSES!' out; then exit 1; fi
