@@ -34,8 +34,9 @@ A game lasts about seven rounds. The estimate on your screen ignores the trading
 don't, so you'll lose to them if you trust it.
 
 ## What's proved
-- **The bridge.** No move changes the pleats. The bridge holds exactly as many coins as its weakest
-  three pleats in a row, and falls under the next.
+- **The bridge.** Only one game is dealt, and no move changes its pleats. Coins go on one at a time,
+  and no move takes one off. The bridge holds exactly as many as its weakest three pleats in a row,
+  and falls under the next.
 - **Trades.** Everyone starts with nothing. Each turn moves just the tickets and points that its
   answers ask for, at half a point from the quoted price, and nothing else moves any. Your quote or
   answer is the one that was last read from you, and is used at most once. Only `b` and `buy` mean
@@ -48,7 +49,7 @@ don't, so you'll lose to them if you trust it.
   those and its own pleats alone. How far each of them moves the estimate, if at all, is only tested,
   and so is that Bram's choice of bluff owes nothing to the others' pleats.
 - **What a rival does.** It accepts a quote only when its estimate, after hearing that quote, says
-  that the trade pays, and it always answers "buy" or "sell" when that promises more than 0.2. It
+  that the trade pays, and it always gets its trade when that promises more than 0.2. It
   never quotes a price that its pleats or the coins rule out, or accepts a trade that they show
   can't gain.
 - **What you see.** Before the collapse, the rounds' screens, the rivals' questions and the lines

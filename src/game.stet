@@ -4,7 +4,7 @@ import random
 import ./belief { News }
 import ./bridge { Bridge, Load, Seat, Span, min_load }
 import ./market { Answer, Ledger, Points, Price, Quote, Turn, is_recorded }
-import ./rival { Persona, Rival, estimate_from, pays }
+import ./rival { Persona, Rival, estimate_from, pays, takes_clear_gain }
 
 pub type Stage = your_quote | your_answer(Quote) | round_over
 
@@ -28,6 +28,9 @@ pub type Game {
   // Tickets and points only move in a turn.
   claim every pub method except [quote, answer] { @ledger == old @ledger }
 
+  // No coin comes off, and none goes on during a turn.
+  claim every pub method except [add_coin] { @coins == old @coins }
+
   // The bridge never holds more than its breaking load.
   claim @coins <= @bridge.breaking_load()
 
@@ -42,7 +45,7 @@ pub type Game {
 
   // Every rival has heard all the news, and nothing else. Only a turn or a coin is news.
   claim every at_seat in @rivals {
-    if at_seat is some(rival) { rival.heard == @news }
+    if at_seat is some(rival) { rival.heard == @news and rival.coins_seen() == @coins }
   }
 
   claim every pub method except [quote, answer] {
@@ -81,13 +84,15 @@ pub spec fn looks_the_same(a: Game, b: Game) -> Bool {
 spec fn news_of(turn: Turn) -> [News] { [News.quoted(turn.quote), News.answered(turn)] }
 
 // Says that no rival traded unless its own estimate, once it had heard the quote, said that it
-// pays.
+// pays, and that none was left out of a trade that clearly did.
 spec fn pays_rivals(rivals: [Rival?; 4], turn: Turn) -> Bool {
   every seat, at_seat in rivals {
     if at_seat is some(rival) {
       heard = rival.heard + [News.quoted(turn.quote)]
       estimate_from(heard, rival.persona, seat, rival.span) is some(estimate)
         and pays(turn.answers[seat], turn.quote, estimate)
+        and (seat == turn.quote.quoter
+          or takes_clear_gain(turn.answers[seat], turn.quote, estimate))
     }
   }
 }
@@ -204,6 +209,7 @@ spec fn has_heard(was: Rival?, now: Rival?, news: News) -> Bool {
     and later.persona == earlier.persona
     and later.seat == earlier.seat
     and later.span == earlier.span
+    and later.coins_seen() == earlier.coins_seen()
 }
 
 fn tell_quote(edit rivals: [Rival?; 4], quote: Quote) {
@@ -239,6 +245,12 @@ fn collect_answers(rivals: [Rival?; 4], quote: Quote, your_answer: Answer) -> Tu
     if at_seat is some(rival) { pays(result.answers[seat], quote, rival.estimate()) }
   }
 
+  claim every seat, at_seat in rivals {
+    if at_seat is some(rival) and seat != quote.quoter {
+      takes_clear_gain(result.answers[seat], quote, rival.estimate())
+    }
+  }
+
   var answers = [Answer.pass; 4]
   for seat, at_seat in rivals {
     if seat == quote.quoter { continue }
@@ -256,7 +268,7 @@ pub fn Game.add_coin(edit self) -> Collapse? {
 
   // The bridge falls under the first coin over its breaking load, which doesn't count as held.
   claim (result is not none) == (old @coins == @bridge.breaking_load())
-  claim if result is none { @coins == old @coins + 1 }
+  claim @coins == if result is none { old @coins + 1 } else { old @coins }
   claim @news == if result is none { old @news + [News.held(@coins)] } else { old @news }
   claim if result is some(collapse) {
     collapse.bridge == @bridge

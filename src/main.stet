@@ -14,6 +14,9 @@ data Options {
 
 Options is cli.Cli { seed as "--seed N" }
 
+// There's only one game, so its bridge can't be swapped for another.
+claim before Game.new(_, _, _, _) { not Game.new called }
+
 // Your quote or your answer is the one that was last read from you.
 claim before Game.quote(_, price) { last player.ask_price returned some(said) and said == price }
 

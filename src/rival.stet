@@ -36,6 +36,8 @@ pub fn Rival.new(persona: Persona, seat: Seat, span: Span, bluff_seed: u64) -> R
   Rival { persona, seat, span, bluff_seed, belief: Belief.new() }
 }
 
+pub spec fn Rival.coins_seen(self) -> Load { @belief.coins }
+
 pub fn Rival.estimate(self) -> Price {
   claim never panics
   claim terminates
@@ -74,6 +76,11 @@ pub spec fn pays(answer: Answer, quote: Quote, estimate: Price) -> Bool {
   }
 }
 
+// Says that whoever gave this answer didn't pass up a gain of more than a fifth of a point.
+pub spec fn takes_clear_gain(answer: Answer, quote: Quote, estimate: Price) -> Bool {
+  answer != :pass or (estimate.units - quote.price.units).abs() <= 7
+}
+
 pub fn Rival.answer(self, quote: Quote) -> Answer {
   claim never panics
   claim terminates
@@ -83,8 +90,8 @@ pub fn Rival.answer(self, quote: Quote) -> Answer {
   claim if result is :buy { quote.ask() < points(@span.sum()) }
   claim if result is :sell { quote.bid() > points(@belief.coins) }
 
-  // It isn't safe by never trading: it takes any gain of more than a fifth of a point.
-  claim if (@estimate().units - quote.price.units).abs() > 7 { result != :pass }
+  // It isn't safe by never trading.
+  claim takes_clear_gain(result, quote, @estimate())
 
   estimate = @estimate()
   if estimate - quote.ask() > @persona.margin { return :buy }
