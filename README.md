@@ -37,6 +37,8 @@ don't, so you'll lose to them if you trust it.
 - **The bridge.** Only one game is dealt, and no move changes its pleats. Coins go on one at a time,
   and no move takes one off. The bridge holds exactly as many as its weakest three pleats in a row,
   and falls under the next.
+- **The order of play.** A round starts at the left, and each turn passes the quote one seat to the
+  right. That every round is played to its end, unless you quit, is only tested.
 - **Trades.** Everyone starts with nothing. Each turn moves just the tickets and points that its
   answers ask for, at half a point from the quoted price, and nothing else moves any. Your quote or
   answer is the one that was last read from you, and is used at most once. Only `b` and `buy` mean
@@ -59,7 +61,8 @@ don't, so you'll lose to them if you trust it.
   nothing else is printed, are only tested.
 - **It finishes.** Whatever has been said, an estimate comes out, and is no less than the coins held
   and no more than the bettor's own three pleats could hold. A rival's quote and its answer always
-  finish without a panic. So do a whole turn and a coin, unless the accounts overflow.
+  finish without a panic, and so do a whole turn and a coin. A game has at most 100 turns, so the
+  accounts can't overflow.
 
 `stet prove --list-claims` says "no trial run returned" of claims that need an estimate. Its trial
 runs have a limit on their steps, and an estimate takes some 160,000 passes of a loop. That doesn't
@@ -73,12 +76,9 @@ weaken them, since those calls are proved to finish.
   as the one in the game, bluffs included. Over 4,000 deals, neither the seating nor the direction of
   Bram's first bluff goes with any pleat or with the breaking load.
 - That Ada, Bram and Cleo differ as the game says they do.
-- The order of play, reading your lines, and the words that are printed. An onlooker who knows only
+- Playing out each round, reading your lines, and the words that are printed. An onlooker who knows only
   your pleats, your typing and the rivals' public moves accounts for every line before the collapse.
   With the revealed strengths, it then checks the quotes, accounts and winner that the collapse shows.
-
-That the accounts don't overflow is checked as the game runs. It has at most 100 turns, which can't
-come near that.
 
 ## The code
 In src/, `bridge` and `market` have the rules, `belief` makes estimates by Bayes' rule, `rival` acts

@@ -55,11 +55,24 @@ pub type Game {
   // The diary's last quote for a seat is the last one that everybody heard from it.
   claim every seat in 0..4 { last_in(@diary, seat) == last_quoted(@news, seat) }
 
+  // A round has at most four turns, so the accounts stay far too small to overflow.
+  claim @diary.size <= 4 * (@coins - min_load) + @turns_this_round()
+  claim @ledger.is_within(@diary.size)
+
   // The quote that you're asked about is the rival's own.
   claim if @stage is :your_answer(quote) { quote.quoter != @your_seat }
   claim if @stage is :your_answer(quote) {
     @rivals[quote.quoter] is some(rival) and quote == rival.quote()
   }
+
+// Until the round is over, this is also the seat whose quote it is.
+pub spec fn Game.turns_this_round(self) -> Int {
+  match @stage {
+    :your_quote => @your_seat
+    :your_answer(quote) => quote.quoter
+    :round_over => 4
+  }
+}
 
 pub spec fn last_quoted(news: [News], seat: Int) -> Price? {
   latest = try news.last()
@@ -116,6 +129,7 @@ pub fn Game.new(folded: Bridge, your_seat: Seat, personas: [Persona; 3], bluff_s
   claim never panics
   claim terminates
   claim result.bridge == folded and result.coins == min_load and result.ledger == Ledger.new()
+  claim result.turns_this_round() == 0
 
   // So no rival has heard anything yet.
   claim result.news == []
@@ -147,40 +161,43 @@ pub fn Game.last_price(self, seat: Seat) -> Price? {
   @diary.last_where(entry => entry.quote.quoter == seat)?.quote.price
 }
 
-// The panics that these methods allow are overflows in the accounts, which 100 turns can't reach.
 pub fn Game.quote(edit self, price: Price) -> Turn {
   require @stage is :your_quote
-  claim never panics except [Ledger.transfer]
+  claim never panics
   claim terminates
   claim result.quote == Quote { quoter: @your_seat, price }
   claim is_recorded(old @ledger, @ledger, result)
   claim pays_rivals(old @rivals, result)
   claim @news == old @news + news_of(result)
+  claim @turns_this_round() == old @turns_this_round() + 1
 
   @trade(Quote { quoter: @your_seat, price }, your_answer: :pass)
 }
 
 pub fn Game.answer(edit self, answer: Answer) -> Turn {
   require @stage is :your_answer(_)
-  claim never panics except [Ledger.transfer]
+  claim never panics
   claim terminates
   claim old @stage == :your_answer(result.quote) and result.answers[@your_seat] == answer
   claim is_recorded(old @ledger, @ledger, result)
   claim pays_rivals(old @rivals, result)
   claim @news == old @news + news_of(result)
+  claim @turns_this_round() == old @turns_this_round() + 1
 
   :your_answer(quote) = @stage else panic("the caller checked the stage")
   @trade(quote, answer)
 }
 
 fn Game.trade(edit self, quote: Quote, your_answer: Answer) -> Turn {
+  proved require quote.quoter == @turns_this_round()
   require quote.quoter != @your_seat or your_answer == :pass
-  claim never panics except [Ledger.transfer]
+  claim never panics
   claim terminates
   claim result.quote == quote and result.answers[@your_seat] == your_answer
   claim is_recorded(old @ledger, @ledger, result)
   claim pays_rivals(old @rivals, result)
   claim @news == old @news + news_of(result)
+  claim @turns_this_round() == old @turns_this_round() + 1
 
   // The answers go into the accounts as they were given.
   claim before Ledger.record(_, recorded) {
@@ -191,6 +208,7 @@ fn Game.trade(edit self, quote: Quote, your_answer: Answer) -> Turn {
   tell_quote(edit @rivals, quote)
   turn = collect_answers(@rivals, quote, your_answer)
   @ledger.record(turn)
+  proof market.grows_slowly(old @ledger, @ledger, turn, old @diary.size)
   tell_answers(edit @rivals, turn)
   @news = proof_only(@news + news_of(turn))
   @stage = if quote.quoter < 3 { turn_of(quote.quoter + 1, @rivals) } else { :round_over }
@@ -263,12 +281,13 @@ fn collect_answers(rivals: [Rival?; 4], quote: Quote, your_answer: Answer) -> Tu
 // Puts another coin on, and starts a round if the bridge holds it. To leave a game early, call
 // this until it returns the collapse.
 pub fn Game.add_coin(edit self) -> Collapse? {
-  claim never panics except [Ledger.profits]
+  claim never panics
   claim terminates
 
   // The bridge falls under the first coin over its breaking load, which doesn't count as held.
   claim (result is not none) == (old @coins == @bridge.breaking_load())
   claim @coins == if result is none { old @coins + 1 } else { old @coins }
+  claim if result is none { @turns_this_round() == 0 }
   claim @news == if result is none { old @news + [News.held(@coins)] } else { old @news }
   claim if result is some(collapse) {
     collapse.bridge == @bridge

@@ -33,6 +33,17 @@ pub fn Ledger.new() -> Ledger {
   Ledger { accounts: [Account {}; 4] }
 }
 
+// Everyone quotes once for each number of coins that the strongest bridge holds.
+const max_turns = 4 * (max_load - min_load + 1)
+
+// Says that no account is larger than that many turns could make it. In one turn, a bettor trades
+// at most three tickets, for at most 27.5 each.
+pub spec fn Ledger.is_within(self, turns: Int) -> Bool {
+  every account in @accounts {
+    account.tickets.abs() <= 3 * turns and account.cash.units.abs() <= 3 * 275 * turns
+  }
+}
+
 // Says that an account changed by just what its owner's answer asked for.
 spec fn is_filled(was: Account, now: Account, answer: Answer, price: Price) -> Bool {
   match answer {
@@ -49,6 +60,12 @@ pub spec fn is_recorded(was: Ledger, now: Ledger, turn: Turn) -> Bool {
       is_filled(was.accounts[seat], now.accounts[seat], turn.answers[seat], turn.quote.price)
     }
   }
+}
+
+// The quoter's account is covered too, since the totals stay at zero.
+pub proof fn grows_slowly(was: Ledger, now: Ledger, turn: Turn, turns: Int) {
+  require is_recorded(was, now, turn), was.is_within(turns), 0 <= turns <= max_turns
+  claim now.is_within(turns + 1) by { cases turn.quote.quoter }
 }
 
 pub fn Ledger.record(edit self, turn: Turn) {
@@ -73,6 +90,9 @@ fn Ledger.transfer(edit self, buyer: Seat, seller: Seat, price: Points) {
 
 // Returns each seat's profit, once it's known how many coins the bridge held.
 pub fn Ledger.profits(self, held: Load) -> List<Points> {
+  proved require @is_within(max_turns)
+  claim never panics
+
   // A ticket pays one point for each coin.
   claim result.size == 4
   claim every seat, account in @accounts {
