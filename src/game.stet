@@ -306,6 +306,9 @@ pub fn Game.add_coin(edit self) -> Collapse? {
   }
 
   @coins += 1
+
+  // Each rival's span is one of the stretches, so it holds the new coin too.
+  prove every seat in 0..4 { @coins <= @bridge.span(seat).sum() } by { cases seat }
   @news = proof_only(@news + [News.held(@coins)])
   for edit at_seat in @rivals {
     if edit at_seat is some(rival) { rival.see_bridge_hold(@coins) }

@@ -65,7 +65,7 @@ pub spec fn is_recorded(was: Ledger, now: Ledger, turn: Turn) -> Bool {
 // The quoter's account is covered too, since the totals stay at zero.
 pub proof fn grows_slowly(was: Ledger, now: Ledger, turn: Turn, turns: Int) {
   require is_recorded(was, now, turn), was.is_within(turns), 0 <= turns <= max_turns
-  claim now.is_within(turns + 1) by { cases turn.quote.quoter }
+  claim now.is_within(turns + 1)
 }
 
 pub fn Ledger.record(edit self, turn: Turn) {

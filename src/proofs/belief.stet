@@ -268,6 +268,7 @@ proof fn holding_falls(later: Flanks, today: Flanks, more: Int, span: Span) {
   claim if span.sum() >= today.coins { 1e-55 <= today.chance_of_holding(span) <= 1e55 }
   claim if span.sum() < today.coins + more { later.chance_of_holding(span) == 0.0 }
 
+  // The chance is a product of the two flanks, and each of those falls.
   [a, b, c] = span
   product_is_ordered(later.left[a][b], today.left[a][b], later.right[c][b], today.right[c][b])
 }
@@ -287,6 +288,7 @@ proof fn average_is_within(further: F64, survived: F64, coins: Load, most: Load)
   claim F64(coins) <= F64(coins) + further / survived <= F64(most) + 0.01
 }
 
+// Taking each load in turn makes these two much quicker to prove.
 proof fn rounds_above(load: Worth, least: Load) {
   require F64(least) <= load
   claim 10 * least <= Int((10.0 * load).round_half_even()) by { cases least }
