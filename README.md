@@ -31,7 +31,7 @@ Bram quoted low and keeps selling. What has he seen?
 | At any question | `help` for the rules, or `quit` to stop trading and watch the bridge fall |
 
 A game lasts about seven rounds. The estimate on your screen ignores the trading, and the rivals
-don't, so you'll lose to them if you trust it.
+don't, so you'll tend to lose to them if you trust it.
 
 ## What's proved
 - **The bridge.** Only one game is dealt, and no move changes its pleats. Coins go on one at a time,
