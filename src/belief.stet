@@ -125,8 +125,8 @@ fn chance_of(answer: Answer, quote: Quote, worth: Worth, doubt: Doubt) -> Likeli
   buys = chance_of_taking((worth - to_float(quote.ask())) / to_float(doubt))
   sells = chance_of_taking((to_float(quote.bid()) - worth) / to_float(doubt))
   match answer {
-    :buy => buys
-    :sell => sells
+    :buy(_) => buys
+    :sell(_) => sells
     // If both are very near a half, this could round to no chance for every span.
     :pass => max(1.0 - buys - sells, least_chance)
   }

@@ -108,7 +108,7 @@ fn after_answer(answer: Answer) -> Price {
 }
 
 test "a sale lowers the others' estimates, and a purchase raises them" {
-  expect after_answer(:sell) < after_answer(:pass) < after_answer(:buy)
+  expect after_answer(:sell(1)) < after_answer(:pass) < after_answer(:buy(1))
 }
 
 // Bayes' rule, for a seat whose spans were all equally likely. `fit` says how likely its act was
@@ -143,8 +143,8 @@ test "every quote and every answer is weighed by Bayes' rule" (turn: Turn, coins
       buys = keenness(worth - price - 0.5, 2.5)
       sells = keenness(price - 0.5 - worth, 2.5)
       match answer {
-        :buy => buys
-        :sell => sells
+        :buy(_) => buys
+        :sell(_) => sells
         :pass => 1.0 - buys - sells
       }
     })
@@ -172,7 +172,7 @@ test "a belief survives the longest game, with everyone lying all the way" {
   for coins in 3..=27 {
     belief.see_bridge_hold(coins)
     for quoter in 0..4 {
-      var answers = [Answer.sell; 4]
+      var answers = [Answer.sell(1); 4]
       answers[quoter] = :pass
       quote = Quote { quoter, price: 3 }
       belief.hear_quote(quote, 0.1)

@@ -100,8 +100,8 @@ fn estimates(game: Game) -> List<Price> { game.rivals.filter_map(at_seat => at_s
 test "every rival thinks more of a ticket after you buy one than after you sell one" {
   var bought = Game(Bridge { pleats: [each(4, 6, 9); 12] }, each(1..4), seating, 1)
   var sold = copy bought
-  _ = bought.answer(:buy)
-  _ = sold.answer(:sell)
+  _ = bought.answer(:buy(1))
+  _ = sold.answer(:sell(1))
   for at, estimate in estimates(bought) { expect estimate > estimates(sold)[at] }
 }
 
@@ -154,7 +154,7 @@ test "a round of trading brings every rival nearer to the truth than its pleats 
 }
 
 test "the strongest bridge lasts 25 rounds, and the weakest lasts one" {
-  moves = [Move { price: each(3, 27), answer: each(Answer.all) }; 5]
+  moves = [Move { price: each(3, 27), answer: each(Answer.buy(1), Answer.sell(1), Answer.pass) }; 5]
   expect play(Game(Bridge { pleats: [9; 12] }, 0, seating, 1), moves).0.size == 25
   expect play(Game(Bridge { pleats: [1; 12] }, 0, seating, 1), moves).0.size == 1
 }

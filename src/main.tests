@@ -126,8 +126,8 @@ fn audit(output: Str) {
 
 // A line that you might type, and what it means at each kind of question.
 table Line | text: Str | answer: Answer? | price: Price? {
-  buy      | "b"       | :buy            | none
-  sell     | "sell"    | :sell           | none
+  buy      | "b"       | :buy(1)         | none
+  sell     | "sell"    | :sell(1)        | none
   blank    | ""        | :pass           | none
   low      | "3"       | none            | 3
   fair     | "8.4"     | none            | 8.4
@@ -219,19 +219,33 @@ fn Onlooker.see_quote(edit self, quoter: Seat) -> (Points, Answer)? {
   (price, try line.answer)
 }
 
+fn answer_of(rival: Str, line: Str) -> Answer {
+  deed = line.cut_text("{rival} ").1 else panic("an answer is missing")
+  if deed.starts_with("passes") { return :pass }
+  count = deed.words().get(1)?.to_int() else 1
+  if deed.starts_with("buys") { :buy(count) } else { :sell(count) }
+}
+
 fn Onlooker.see_answers(edit self, quoter: Seat, price: Points, yours: Answer) {
   var line = " "
   for seat, name in copy @names {
     if seat == quoter { continue }
-    theirs = Answer.all.first_where(answer => @peek().contains("{name} {answer.name}"))
-    answer = if seat == @you { yours } else { theirs else panic("an answer is missing") }
+    answer = if seat == @you { yours } else { answer_of(name, @peek()) }
+    expect answer.tickets() <= 1
     if answer is :pass {
       line.add(if seat == @you { " You pass." } else { " {name} passes." })
       continue
     }
 
-    (bought, paid) = if answer is :buy { (1, price + 0.5) } else { (-1, price - 0.5) }
-    line.add(" {name} {answer.name}{if seat == @you { "" } else { "s" }} at {paid}.")
+    count = answer.tickets()
+    (verb, bought, paid) = if answer is :buy(_) {
+      ("buy", count, price + 0.5)
+    } else {
+      ("sell", -count, price - 0.5)
+    }
+
+    line.add(" {name} {verb}{if seat == @you { "" } else { "s" }}")
+    line.add(if count == 1 { " at {paid}." } else { " {count} at {paid}." })
     @tickets[seat] += bought
     @tickets[quoter] -= bought
     @cash[seat] -= paid * bought

@@ -8,13 +8,25 @@ pub type Price = Points where points(min_load) <= it <= points(max_load)
 
 pub fn points(coins: Int) -> Points { Points.units(10 * coins) }
 
-// The quoter offers each other bettor one ticket at the ask, and offers to buy one at the bid.
+// The quoter offers each other bettor tickets at the ask, and offers to buy them at the bid.
 pub data Quote { quoter: Seat, price: Price }
 
 pub fn Quote.bid(self) -> Points { @price - 0.5 }
 pub fn Quote.ask(self) -> Points { @price + 0.5 }
 
-pub type Answer = buy | sell | pass
+pub const max_stake = 3
+
+// The number of tickets in one trade.
+pub type Stake = Int where 1 <= it <= max_stake
+
+pub type Answer = buy(Stake) | sell(Stake) | pass
+
+pub fn Answer.tickets(self) -> Int {
+  match self {
+    :buy(stake) | :sell(stake) => stake
+    :pass => 0
+  }
+}
 
 // A quote, and each seat's answer to it.
 pub data Turn { quote: Quote, answers: [Answer; 4] } where answers[quote.quoter] == :pass
@@ -37,18 +49,20 @@ pub fn Ledger.new() -> Ledger {
 const max_turns = 4 * (max_load - min_load + 1)
 
 // Says that no account is larger than that many turns could make it. In one turn, a bettor trades
-// at most three tickets, for at most 27.5 each.
+// at most nine tickets, for at most 27.5 each.
 pub spec fn Ledger.is_within(self, turns: Int) -> Bool {
   every account in @accounts {
-    account.tickets.abs() <= 3 * turns and account.cash.units.abs() <= 3 * 275 * turns
+    account.tickets.abs() <= 9 * turns and account.cash.units.abs() <= 9 * 275 * turns
   }
 }
 
 // Says that an account changed by just what its owner's answer asked for.
 spec fn is_filled(was: Account, now: Account, answer: Answer, price: Price) -> Bool {
   match answer {
-    :buy => now.tickets == was.tickets + 1 and now.cash.units == was.cash.units - price.units - 5
-    :sell => now.tickets == was.tickets - 1 and now.cash.units == was.cash.units + price.units - 5
+    :buy(stake) => now.tickets == was.tickets + stake
+      and now.cash.units == was.cash.units - stake * (price.units + 5)
+    :sell(stake) => now.tickets == was.tickets - stake
+      and now.cash.units == was.cash.units + stake * (price.units - 5)
     :pass => now == was
   }
 }
@@ -74,18 +88,18 @@ pub fn Ledger.record(edit self, turn: Turn) {
   quote = turn.quote
   for seat, answer in turn.answers {
     match answer {
-      :buy => @transfer(buyer: seat, seller: quote.quoter, price: quote.ask())
-      :sell => @transfer(buyer: quote.quoter, seller: seat, price: quote.bid())
+      :buy(stake) => @transfer(stake, buyer: seat, seller: quote.quoter, price: quote.ask())
+      :sell(stake) => @transfer(stake, buyer: quote.quoter, seller: seat, price: quote.bid())
       :pass => {}
     }
   }
 }
 
-fn Ledger.transfer(edit self, buyer: Seat, seller: Seat, price: Points) {
-  @accounts[buyer].tickets += 1
-  @accounts[buyer].cash -= price
-  @accounts[seller].tickets -= 1
-  @accounts[seller].cash += price
+fn Ledger.transfer(edit self, stake: Stake, buyer: Seat, seller: Seat, price: Points) {
+  @accounts[buyer].tickets += stake
+  @accounts[buyer].cash -= price * stake
+  @accounts[seller].tickets -= stake
+  @accounts[seller].cash += price * stake
 }
 
 // Returns each seat's profit, once it's known how many coins the bridge held.

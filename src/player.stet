@@ -40,13 +40,13 @@ fn parse_price(reply: Str) -> Price? { Price.of(try Points.read(reply)) }
 
 fn parse_answer(reply: Str) -> Answer? {
   // Only these words make a trade.
-  claim (result is some(:buy)) == (reply == "b" or reply == "buy")
-  claim (result is some(:sell)) == (reply == "s" or reply == "sell")
+  claim (result is some(:buy(1))) == (reply == "b" or reply == "buy")
+  claim (result is some(:sell(1))) == (reply == "s" or reply == "sell")
   claim (result is some(:pass)) == (reply == "p" or reply == "pass" or reply == "")
 
   match reply {
-    "buy" | "b" => :buy
-    "sell" | "s" => :sell
+    "buy" | "b" => :buy(1)
+    "sell" | "s" => :sell(1)
     "pass" | "p" | "" => :pass
     else => none
   }

@@ -70,8 +70,8 @@ pub fn Rival.quote(self) -> Quote {
 // Says that whoever gave this answer expects to gain by it, or else didn't trade.
 pub spec fn pays(answer: Answer, quote: Quote, estimate: Price) -> Bool {
   match answer {
-    :buy => estimate.units > quote.price.units + 5
-    :sell => estimate.units < quote.price.units - 5
+    :buy(_) => estimate.units > quote.price.units + 5
+    :sell(_) => estimate.units < quote.price.units - 5
     :pass => true
   }
 }
@@ -87,15 +87,15 @@ pub fn Rival.answer(self, quote: Quote) -> Answer {
   claim pays(result, quote, @estimate())
 
   // Whatever it has heard, it never takes a trade that it knows can't gain.
-  claim if result is :buy { quote.ask() < points(@span.sum()) }
-  claim if result is :sell { quote.bid() > points(@belief.coins) }
+  claim if result is :buy(_) { quote.ask() < points(@span.sum()) }
+  claim if result is :sell(_) { quote.bid() > points(@belief.coins) }
 
   // It isn't safe by never trading.
   claim takes_clear_gain(result, quote, @estimate())
 
   estimate = @estimate()
-  if estimate - quote.ask() > @persona.margin { return :buy }
-  if quote.bid() - estimate > @persona.margin { return :sell }
+  if estimate - quote.ask() > @persona.margin { return :buy(1) }
+  if quote.bid() - estimate > @persona.margin { return :sell(1) }
   :pass
 }
 

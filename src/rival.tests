@@ -5,7 +5,7 @@ test "a rival buys below its estimate, sells above it, and passes when it would 
     rival.answer(Quote { quoter: 0, price: rival.estimate() + offset })
   })
 
-  expect answers == [:buy, :pass, :pass, :pass, :sell]
+  expect answers == [:buy(1), :pass, :pass, :pass, :sell(1)]
 }
 
 test "no talk gets a rival to accept a trade that it knows will lose" (
@@ -25,8 +25,8 @@ test "no talk gets a rival to accept a trade that it knows will lose" (
   rival.see_bridge_hold(held)
   rival.hear_quote(quote)
   match rival.answer(quote) {
-    :buy => expect quote.ask() < points(span.sum())
-    :sell => expect quote.bid() > points(held)
+    :buy(_) => expect quote.ask() < points(span.sum())
+    :sell(_) => expect quote.bid() > points(held)
     :pass => {}
   }
 }
@@ -80,13 +80,13 @@ test "Cleo only trades for a gain of more than 0.2" {
     rival.answer(Quote { quoter: 0, price: rival.estimate() + offset })
   })
 
-  expect answers == [:buy, :pass, :pass, :sell]
+  expect answers == [:buy(1), :pass, :pass, :sell(1)]
 }
 
 test "Ada is swayed most by a low quote and the sales that follow, and Cleo least" {
   turn = Turn {
     quote: Quote { quoter: 0, price: each(5, 7, 9) },
-    answers: [:pass, :sell, :sell, :pass],
+    answers: [:pass, :sell(1), :sell(1), :pass],
   }
 
   estimates = [Persona.ada, Persona.bram, Persona.cleo].map(persona => {

@@ -87,9 +87,10 @@ pub fn answers(game: Game, turn: Turn) -> Text {
   for seat, answer in turn.answers {
     if seat == turn.quote.quoter { continue }
     is_you = seat == game.your_seat
+    number = if answer.tickets() > 1 { " {answer.tickets()}" } else { "" }
     deed = match answer {
-      :buy => "{if is_you { "buy" } else { "buys" }} at {turn.quote.ask()}"
-      :sell => "{if is_you { "sell" } else { "sells" }} at {turn.quote.bid()}"
+      :buy(_) => "{if is_you { "buy" } else { "buys" }}{number} at {turn.quote.ask()}"
+      :sell(_) => "{if is_you { "sell" } else { "sells" }}{number} at {turn.quote.bid()}"
       :pass => if is_you { "pass" } else { "passes" }
     }
 

@@ -7,8 +7,15 @@ test "a turn is told in seat order, without the quoter" {
   game = Game(folded, 1, [:ada, :bram, :cleo], 0)
   quote = Quote { quoter: 2, price: 8 }
   expect ask_for_answer(game, quote) == "Bram quotes 8.0. (b)uy at 8.5, (s)ell at 7.5 or (p)ass?"
-  expect answers(game, Turn { quote, answers: [:sell, :buy, :pass, :pass] })
+  expect answers(game, Turn { quote, answers: [:sell(1), :buy(1), :pass, :pass] })
     == "  Ada sells at 7.5. You buy at 8.5. Cleo passes."
+}
+
+test "a trade of several tickets shows their number" {
+  game = Game(folded, 1, [:ada, :bram, :cleo], 0)
+  quote = Quote { quoter: 3, price: 5.1 }
+  expect answers(game, Turn { quote, answers: [:sell(1), :sell(3), :buy(2), :pass] })
+    == "  Ada sells at 4.6. You sell 3 at 4.6. Bram buys 2 at 5.6."
 }
 
 test "a round shows what you stand to win or lose" {
@@ -24,7 +31,7 @@ test "a huge stake still fits on one line" {
   while game.ledger.accounts[0].tickets > -130 {
     match game.stage {
       :your_quote => _ = game.quote(3)
-      :your_answer(_) => _ = game.answer(:sell)
+      :your_answer(_) => _ = game.answer(:sell(1))
       :round_over => expect game.add_coin() is none
     }
   }
@@ -55,7 +62,9 @@ fn screens_of(take game: Game, price: Price, answer: Answer) -> List<Text> {
 
 test "every line of the longest game fits in 80 columns, however you play" {
   game = Game(Bridge { pleats: [9; 12] }, each(0, 3), [:ada, :bram, :cleo], 0)
-  for line in screens_of(game, each(3, 15, 27), each(Answer.all)) { expect line.size <= 80 }
+  for line in screens_of(game, each(3, 15, 27), each(Answer.buy(1), Answer.sell(1), Answer.pass)) {
+    expect line.size <= 80
+  }
 }
 
 test "the first screen is the same whatever the hidden pleats are" (
