@@ -3,8 +3,8 @@
 import random
 import ./belief { News }
 import ./bridge { Bridge, Load, Seat, Span, min_load }
-import ./market { Answer, Ledger, Points, Price, Quote, Turn, is_recorded }
-import ./rival { Persona, Rival, estimate_from, pays, takes_clear_gain }
+import ./market { Answer, Ledger, Points, Price, Quote, Stake, Turn, is_recorded }
+import ./rival { Persona, Rival, backs_estimate, estimate_from, pays, takes_clear_gain }
 
 pub type Stage = your_quote | your_answer(Quote) | round_over
 
@@ -16,6 +16,7 @@ pub type Game {
   rivals: [Rival?; 4],  // by seat, with none at yours
   diary: List<Entry> = [],
   pub readonly your_seat: Seat,
+  pub readonly limit: Stake,  // the most tickets in one answer
   pub readonly coins: Load,
   pub readonly ledger: Ledger,
   pub readonly stage: Stage,
@@ -23,7 +24,7 @@ pub type Game {
 }
   // The pleats, and so the breaking load, are fixed before trading starts.
   claim every method { @bridge == old @bridge }
-  claim every method { @your_seat == old @your_seat }
+  claim every method { @your_seat == old @your_seat and @limit == old @limit }
 
   // Tickets and points only move in a turn.
   claim every pub method except [quote, answer] { @ledger == old @ledger }
@@ -97,15 +98,17 @@ pub spec fn looks_the_same(a: Game, b: Game) -> Bool {
 spec fn news_of(turn: Turn) -> [News] { [News.quoted(turn.quote), News.answered(turn)] }
 
 // Says that no rival traded unless its own estimate, once it had heard the quote, said that it
-// pays, and that none was left out of a trade that clearly did.
-spec fn pays_rivals(rivals: [Rival?; 4], turn: Turn) -> Bool {
+// pays, that none was left out of a trade that clearly did, and that each took as many tickets as
+// that estimate calls for.
+spec fn pays_rivals(rivals: [Rival?; 4], turn: Turn, limit: Stake) -> Bool {
   every seat, at_seat in rivals {
     if at_seat is some(rival) {
       heard = rival.heard + [News.quoted(turn.quote)]
       estimate_from(heard, rival.persona, seat, rival.span) is some(estimate)
         and pays(turn.answers[seat], turn.quote, estimate)
         and (seat == turn.quote.quoter
-          or takes_clear_gain(turn.answers[seat], turn.quote, estimate))
+          or (takes_clear_gain(turn.answers[seat], turn.quote, estimate)
+            and backs_estimate(turn.answers[seat], turn.quote, estimate, limit)))
     }
   }
 }
@@ -114,22 +117,28 @@ spec fn pays_rivals(rivals: [Rival?; 4], turn: Turn) -> Bool {
 pub data Collapse { bridge: Bridge, held: Load, profits: List<Points>, diary: List<Entry> }
 
 // Folds a bridge and seats the bettors. The same seed always deals the same game.
-pub fn deal(seed: Int) -> Game {
+pub fn deal(seed: Int, limit: Stake = 1) -> Game {
   claim result.news == [] and result.coins == min_load and result.ledger == Ledger.new()
 
   var rng = random.new(seed)
   folded = bridge.fold(edit rng)
   var personas: [Persona; 3] = [:ada, :bram, :cleo]
   rng.shuffle(edit personas)
-  Game(folded, your_seat: rng.below(4), personas: personas, bluff_seed: rng.next())
+  Game(folded, your_seat: rng.below(4), personas: personas, bluff_seed: rng.next(), limit: limit)
 }
 
 // The rivals sit in the order of `personas`.
-pub fn Game.new(folded: Bridge, your_seat: Seat, personas: [Persona; 3], bluff_seed: u64) -> Game {
+pub fn Game.new(
+  folded: Bridge,
+  your_seat: Seat,
+  personas: [Persona; 3],
+  bluff_seed: u64,
+  limit: Stake = 1,
+) -> Game {
   claim never panics
   claim terminates
   claim result.bridge == folded and result.coins == min_load and result.ledger == Ledger.new()
-  claim result.turns_this_round() == 0
+  claim result.turns_this_round() == 0 and result.limit == limit
 
   // So no rival has heard anything yet.
   claim result.news == []
@@ -141,7 +150,7 @@ pub fn Game.new(folded: Bridge, your_seat: Seat, personas: [Persona; 3], bluff_s
   }
 
   stage = turn_of(0, rivals)
-  Game { bridge: folded, rivals, your_seat, coins: min_load, ledger: Ledger.new(), stage }
+  Game { bridge: folded, rivals, your_seat, limit, coins: min_load, ledger: Ledger.new(), stage }
 }
 
 // In each round, everyone quotes once, from left to right.
@@ -167,7 +176,8 @@ pub fn Game.quote(edit self, price: Price) -> Turn {
   claim terminates
   claim result.quote == Quote { quoter: @your_seat, price }
   claim is_recorded(old @ledger, @ledger, result)
-  claim pays_rivals(old @rivals, result)
+  claim pays_rivals(old @rivals, result, @limit)
+  claim every given in result.answers { given.tickets() <= @limit }
   claim @news == old @news + news_of(result)
   claim @turns_this_round() == old @turns_this_round() + 1
 
@@ -176,11 +186,13 @@ pub fn Game.quote(edit self, price: Price) -> Turn {
 
 pub fn Game.answer(edit self, answer: Answer) -> Turn {
   require @stage is :your_answer(_)
+  proved require answer.tickets() <= @limit
   claim never panics
   claim terminates
   claim old @stage == :your_answer(result.quote) and result.answers[@your_seat] == answer
   claim is_recorded(old @ledger, @ledger, result)
-  claim pays_rivals(old @rivals, result)
+  claim pays_rivals(old @rivals, result, @limit)
+  claim every given in result.answers { given.tickets() <= @limit }
   claim @news == old @news + news_of(result)
   claim @turns_this_round() == old @turns_this_round() + 1
 
@@ -189,13 +201,14 @@ pub fn Game.answer(edit self, answer: Answer) -> Turn {
 }
 
 fn Game.trade(edit self, quote: Quote, your_answer: Answer) -> Turn {
-  proved require quote.quoter == @turns_this_round()
+  proved require quote.quoter == @turns_this_round(), your_answer.tickets() <= @limit
   require quote.quoter != @your_seat or your_answer == :pass
   claim never panics
   claim terminates
   claim result.quote == quote and result.answers[@your_seat] == your_answer
   claim is_recorded(old @ledger, @ledger, result)
-  claim pays_rivals(old @rivals, result)
+  claim pays_rivals(old @rivals, result, @limit)
+  claim every given in result.answers { given.tickets() <= @limit }
   claim @news == old @news + news_of(result)
   claim @turns_this_round() == old @turns_this_round() + 1
 
@@ -206,7 +219,7 @@ fn Game.trade(edit self, quote: Quote, your_answer: Answer) -> Turn {
 
   @diary.push(Entry { quote, estimate: @rivals[quote.quoter]?.estimate() })
   tell_quote(edit @rivals, quote)
-  turn = collect_answers(@rivals, quote, your_answer)
+  turn = collect_answers(@rivals, quote, your_answer, @limit)
   @ledger.record(turn)
   proof market.grows_slowly(old @ledger, @ledger, turn, old @diary.size)
   tell_answers(edit @rivals, turn)
@@ -250,7 +263,7 @@ fn tell_answers(edit rivals: [Rival?; 4], turn: Turn) {
   }
 }
 
-fn collect_answers(rivals: [Rival?; 4], quote: Quote, your_answer: Answer) -> Turn {
+fn collect_answers(rivals: [Rival?; 4], quote: Quote, your_answer: Answer, limit: Stake) -> Turn {
   claim never panics
   claim terminates
   claim result.quote == quote
@@ -266,13 +279,14 @@ fn collect_answers(rivals: [Rival?; 4], quote: Quote, your_answer: Answer) -> Tu
   claim every seat, at_seat in rivals {
     if at_seat is some(rival) and seat != quote.quoter {
       takes_clear_gain(result.answers[seat], quote, rival.estimate())
+        and backs_estimate(result.answers[seat], quote, rival.estimate(), limit)
     }
   }
 
   var answers = [Answer.pass; 4]
   for seat, at_seat in rivals {
     if seat == quote.quoter { continue }
-    answers[seat] = if at_seat is some(rival) { rival.answer(quote) } else { your_answer }
+    answers[seat] = if at_seat is some(rival) { rival.answer(quote, limit) } else { your_answer }
   }
 
   Turn { quote, answers }

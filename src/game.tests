@@ -3,6 +3,14 @@ import ./belief { Belief }
 // What the player does on a turn: the price if it's their quote, and otherwise the answer.
 data Move { price: Price, answer: Answer }
 
+fn Move.answer_within(self, limit: Stake) -> Answer {
+  match @answer {
+    :buy(stake) => :buy(min(stake, limit))
+    :sell(stake) => :sell(min(stake, limit))
+    :pass => :pass
+  }
+}
+
 // Plays to the collapse, making the moves over and over. Returns each round's turns.
 fn play(take game: Game, moves: [Move; 5]) -> (List<List<Turn>>, Collapse) {
   var rounds = List<List<Turn>>(), turns = List<Turn>()
@@ -10,7 +18,7 @@ fn play(take game: Game, moves: [Move; 5]) -> (List<List<Turn>>, Collapse) {
     move = moves[(4 * rounds.size + turns.size) % 5]
     match game.stage {
       :your_quote => turns.push(game.quote(move.price))
-      :your_answer(_) => turns.push(game.answer(move.answer))
+      :your_answer(_) => turns.push(game.answer(move.answer_within(game.limit)))
       :round_over => {
         rounds.push(replace(edit turns, []))
         if game.add_coin() is some(collapse) { return (rounds, collapse) }
@@ -26,9 +34,10 @@ type Third = Int where 0 <= it < 3
 test "everyone quotes once for each coin, and the trades settle at the breaking load" (
   folded: Bridge,
   your_seat: Seat,
+  limit: Stake,
   moves: [Move; 5],
 ) {
-  (rounds, collapse) = play(Game(folded, your_seat, seating, 1), moves)
+  (rounds, collapse) = play(Game(folded, your_seat, seating, 1, limit), moves)
   expect collapse.bridge == folded
   expect collapse.held == folded.breaking_load()
   expect rounds.size == collapse.held - 2
@@ -48,6 +57,7 @@ test "a rival in another room, with only its pleats and the public record, acts 
   your_seat: Seat,
   personas: [Persona; 3],
   bluff_seed: u64,
+  limit: Stake,
   which: Third,
   moves: [Move; 5],
 ) {
@@ -55,7 +65,7 @@ test "a rival in another room, with only its pleats and the public record, acts 
   var rng = random.new(bluff_seed)
   seeds = [rng.next(), rng.next(), rng.next()]
   var rival = Rival(personas[which], seat, folded.span(seat), seeds[which])
-  (rounds, collapse) = play(Game(folded, your_seat, personas, bluff_seed), moves)
+  (rounds, collapse) = play(Game(folded, your_seat, personas, bluff_seed, limit), moves)
   for round, turns in rounds {
     rival.see_bridge_hold(3 + round)
     for turn in turns {
@@ -66,7 +76,7 @@ test "a rival in another room, with only its pleats and the public record, acts 
       }
 
       rival.hear_quote(turn.quote)
-      if turn.quote.quoter != seat { expect turn.answers[seat] == rival.answer(turn.quote) }
+      if turn.quote.quoter != seat { expect turn.answers[seat] == rival.answer(turn.quote, limit) }
       rival.hear_answers(turn)
     }
   }
@@ -84,12 +94,13 @@ test "your pleats make no difference to the rivals until the bridge falls" (
   folded: Bridge,
   your_seat: Seat,
   other_span: Span,
+  limit: Stake,
   moves: [Move; 5],
 ) {
   var refolded = folded
   for i, strength in other_span { refolded.pleats[3 * your_seat + i] = strength }
-  (first, _) = play(Game(folded, your_seat, seating, 1), moves)
-  (second, _) = play(Game(refolded, your_seat, seating, 1), moves)
+  (first, _) = play(Game(folded, your_seat, seating, 1, limit), moves)
+  (second, _) = play(Game(refolded, your_seat, seating, 1, limit), moves)
   both_stood = min(first.size, second.size)
   expect first[..both_stood] == second[..both_stood]
 }

@@ -2,7 +2,7 @@
 import random
 import ./belief { Belief, Doubt, News, formed_by }
 import ./bridge { Load, Seat, Span }
-import ./market { Answer, Points, Price, Quote, Turn, points }
+import ./market { Answer, Points, Price, Quote, Stake, Turn, points }
 
 // `bluff` is the furthest that its quote strays from its estimate, and `margin` is the gain that a
 // trade has to beat.
@@ -81,10 +81,19 @@ pub spec fn takes_clear_gain(answer: Answer, quote: Quote, estimate: Price) -> B
   answer != :pass or (estimate.units - quote.price.units).abs() <= 7
 }
 
-pub fn Rival.answer(self, quote: Quote) -> Answer {
+// Says that this answer has a second or a third ticket just when the limit allows it, and the
+// estimate promises more than one or two points on each.
+pub spec fn backs_estimate(answer: Answer, quote: Quote, estimate: Price, limit: Stake) -> Bool {
+  tenths = (estimate.units - quote.price.units).abs() - 5
+  (answer.tickets() >= 2) == (limit >= 2 and tenths > 10)
+    and (answer.tickets() >= 3) == (limit >= 3 and tenths > 20)
+}
+
+pub fn Rival.answer(self, quote: Quote, limit: Stake) -> Answer {
   claim never panics
   claim terminates
   claim pays(result, quote, @estimate())
+  claim backs_estimate(result, quote, @estimate(), limit)
 
   // Whatever it has heard, it never takes a trade that it knows can't gain.
   claim if result is :buy(_) { quote.ask() < points(@span.sum()) }
@@ -94,9 +103,15 @@ pub fn Rival.answer(self, quote: Quote) -> Answer {
   claim takes_clear_gain(result, quote, @estimate())
 
   estimate = @estimate()
-  if estimate - quote.ask() > @persona.margin { return :buy(1) }
-  if quote.bid() - estimate > @persona.margin { return :sell(1) }
+  by_buying = estimate - quote.ask()
+  by_selling = quote.bid() - estimate
+  if by_buying > @persona.margin { return :buy(min(stake_for(by_buying), limit)) }
+  if by_selling > @persona.margin { return :sell(min(stake_for(by_selling), limit)) }
   :pass
+}
+
+fn stake_for(gain: Points) -> Stake {
+  if gain > 2 { 3 } else if gain > 1 { 2 } else { 1 }
 }
 
 pub fn Rival.hear_quote(edit self, quote: Quote) {

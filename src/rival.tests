@@ -2,10 +2,22 @@ test "a rival buys below its estimate, sells above it, and passes when it would 
   rival = Rival(:ada, 1, [5, 5, 5], 0)
   offsets: List<Points> = [-0.6, -0.5, 0, 0.5, 0.6]
   answers = offsets.map(offset => {
-    rival.answer(Quote { quoter: 0, price: rival.estimate() + offset })
+    rival.answer(Quote { quoter: 0, price: rival.estimate() + offset }, limit: 1)
   })
 
   expect answers == [:buy(1), :pass, :pass, :pass, :sell(1)]
+}
+
+test "a rival takes 2 tickets for more than 1.0 each and 3 for more than 2.0, up to the limit" {
+  rival = Rival(each(Persona.all), 1, [5, 5, 5], 0)
+  limit = each(1..=3)
+  cases: List<(Points, Stake)> = [(0.3, 1), (1.0, 1), (1.1, 2), (2.0, 2), (2.1, 3), (5, 3)]
+  for (gain, wanted) in cases {
+    cheap = Quote { quoter: 0, price: rival.estimate() - 0.5 - gain }
+    dear = Quote { quoter: 0, price: rival.estimate() + 0.5 + gain }
+    expect rival.answer(cheap, limit) == :buy(min(wanted, limit))
+    expect rival.answer(dear, limit) == :sell(min(wanted, limit))
+  }
 }
 
 test "no talk gets a rival to accept a trade that it knows will lose" (
@@ -14,6 +26,7 @@ test "no talk gets a rival to accept a trade that it knows will lose" (
   talk: [Turn; 3],
   coins: Load,
   quote: Quote,
+  limit: Stake,
 ) {
   var rival = Rival(persona, 2, span, 0)
   for turn in talk {
@@ -24,7 +37,7 @@ test "no talk gets a rival to accept a trade that it knows will lose" (
   held = min(coins, span.sum())
   rival.see_bridge_hold(held)
   rival.hear_quote(quote)
-  match rival.answer(quote) {
+  match rival.answer(quote, limit) {
     :buy(_) => expect quote.ask() < points(span.sum())
     :sell(_) => expect quote.bid() > points(held)
     :pass => {}
@@ -77,7 +90,7 @@ test "Cleo only trades for a gain of more than 0.2" {
   rival = Rival(:cleo, 1, [5, 5, 5], 0)
   offsets: List<Points> = [-0.8, -0.7, 0.7, 0.8]
   answers = offsets.map(offset => {
-    rival.answer(Quote { quoter: 0, price: rival.estimate() + offset })
+    rival.answer(Quote { quoter: 0, price: rival.estimate() + offset }, limit: 1)
   })
 
   expect answers == [:buy(1), :pass, :pass, :sell(1)]

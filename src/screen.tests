@@ -61,8 +61,13 @@ fn screens_of(take game: Game, price: Price, answer: Answer) -> List<Text> {
 }
 
 test "every line of the longest game fits in 80 columns, however you play" {
-  game = Game(Bridge { pleats: [9; 12] }, each(0, 3), [:ada, :bram, :cleo], 0)
-  for line in screens_of(game, each(3, 15, 27), each(Answer.buy(1), Answer.sell(1), Answer.pass)) {
+  limit = each(1, 3)
+  game = Game(Bridge { pleats: [9; 12] }, each(0, 3), [:ada, :bram, :cleo], 0, limit)
+  for line in screens_of(
+    game,
+    each(3, 15, 27),
+    each(Answer.buy(limit), Answer.sell(limit), Answer.pass),
+  ) {
     expect line.size <= 80
   }
 }
