@@ -38,7 +38,7 @@ None.
 - An answer is for at most 1 ticket on a lone bridge or bridge 1, 2 on bridge 2, and 3 after that.
 - A number of tickets is one digit after `b`, `buy`, `s` or `sell`, with or without spaces between. No number means one. Zero, a number over the limit, a number after a pass, and forms such as `02` and `+2` aren't understood.
 - A rival that trades takes 2 tickets if its estimate promises more than 1.0 on each, and 3 if more than 2.0, up to the limit.
-- Rivals read a pass or a single ticket the same way whatever the limit. They count each further ticket as the same news again, so where there's room to move, a larger trade moves their estimates further.
+- Rivals read a pass or a single ticket the same way whatever the limit. They count each further ticket as the same news again, so where there's room to move, a larger trade moves their estimates further. There's no room once a trade tells them nothing new, as when the price is a plain bargain or the trader's view is already known. Their estimates then stay put, or very rarely go a tenth the other way.
 - A trade of several tickets shows its number.
 
 ### A match

@@ -5,7 +5,7 @@
 part proofs/belief
 
 import ./bridge { Load, Seat, Span, max_load, max_strength, min_load, min_strength }
-import ./market { Answer, Points, Price, Quote, Turn }
+import ./market { Answer, Points, Price, Quote, Stake, Turn }
 
 const span_count = max_strength * max_strength * max_strength
 const all_spans = list_spans()
@@ -116,7 +116,10 @@ fn Belief.after(self, news: News, doubt: Doubt) -> Belief? {
 // An estimate before it's rounded, with room for the errors of floats.
 type Worth = F64 where F64(min_load) <= it <= F64(max_load + 1)
 
-type Likelihood = F64 where least_chance <= it <= 1.0
+type Chance = F64 where least_chance <= it <= 1.0
+
+// This has room for the cube of a chance.
+type Likelihood = F64 where 1e-28 <= it <= 1.0
 
 fn chance_of(answer: Answer, quote: Quote, worth: Worth, doubt: Doubt) -> Likelihood {
   claim never panics
@@ -125,15 +128,27 @@ fn chance_of(answer: Answer, quote: Quote, worth: Worth, doubt: Doubt) -> Likeli
   buys = chance_of_taking((worth - to_float(quote.ask())) / to_float(doubt))
   sells = chance_of_taking((to_float(quote.bid()) - worth) / to_float(doubt))
   match answer {
-    :buy(_) => buys
-    :sell(_) => sells
+    :buy(stake) => for_each_ticket(buys, stake)
+    :sell(stake) => for_each_ticket(sells, stake)
     // If both are very near a half, this could round to no chance for every span.
     :pass => max(1.0 - buys - sells, least_chance)
   }
 }
 
+// Each further ticket counts as the same news again. Asking how likely a gain of one or two points
+// was wouldn't do: that curve flattens out, so at a poor price it makes a large trade weaker news.
+fn for_each_ticket(chance: Chance, stake: Stake) -> Likelihood {
+  claim never panics
+
+  match stake {
+    1 => chance
+    2 => chance * chance
+    else => chance * chance * chance
+  }
+}
+
 // Rises smoothly from 0 for a large loss, through a half, to 1 for a large gain.
-fn chance_of_taking(gain: F64) -> Likelihood {
+fn chance_of_taking(gain: F64) -> Chance {
   require -1000.0 <= gain <= 1000.0
   claim never panics
   claim terminates
@@ -157,7 +172,7 @@ fn Belief.reweigh(edit self, seat: Seat, outlook: Outlook, likelihood: fn(Worth)
   for at, span in all_spans {
     invariant every i in 0..at { 0.0 <= chances[i] <= 1.0 }
     invariant every i in at..span_count { least_chance <= chances[i] <= 1.0 }
-    invariant if at == span_count { chances[span_count - 1] >= 1e-19 }
+    invariant if at == span_count { chances[span_count - 1] >= 1e-38 }
 
     proof strong_spans_are_last(9, 9)
     chances[at] *= if outlook.expected_load(span) is some(worth) { likelihood(worth) } else { 0.0 }
@@ -168,7 +183,7 @@ fn Belief.reweigh(edit self, seat: Seat, outlook: Outlook, likelihood: fn(Worth)
 
 fn normalize(edit chances: Chances) {
   // The last span is the strongest, so it's always possible, and there's something to divide by.
-  proved require chances[span_count - 1] >= 1e-19, every chance in chances { 0.0 <= chance <= 1.0 }
+  proved require chances[span_count - 1] >= 1e-38, every chance in chances { 0.0 <= chance <= 1.0 }
   claim rules_nothing_out(chances)
 
   total = chances.sum()

@@ -111,6 +111,22 @@ test "a sale lowers the others' estimates, and a purchase raises them" {
   expect after_answer(:sell(1)) < after_answer(:pass) < after_answer(:buy(1))
 }
 
+// This looks before rounding, since a trade at a far-off price is very faint news.
+test "each further ticket is stronger news, at any price and for each rival's doubt" {
+  doubt = Points.units(each(10, 25, 50))
+  rising: List<Answer> = [:sell(3), :sell(2), :sell(1), :buy(1), :buy(2), :buy(3)]
+  for price in min_load..=max_load {
+    quote = Quote { quoter: 0, price: market.points(price) }
+    loads = rising.map(answer => {
+      var belief = Belief.new()
+      belief.hear_answers(Turn { quote, answers: [:pass, answer, :pass, :pass] }, doubt)
+      belief.outlook(3).expected_load([9, 9, 9]) else panic("every span holds three coins")
+    })
+
+    for at in 1..loads.size { expect loads[at - 1] < loads[at] }
+  }
+}
+
 // Bayes' rule, for a seat whose spans were all equally likely. `fit` says how likely its act was
 // from someone with that estimate.
 fn expect_updated(was: Belief, now: Belief, seat: Seat, fit: fn(F64) -> F64) {
@@ -143,8 +159,8 @@ test "every quote and every answer is weighed by Bayes' rule" (turn: Turn, coins
       buys = keenness(worth - price - 0.5, 2.5)
       sells = keenness(price - 0.5 - worth, 2.5)
       match answer {
-        :buy(_) => buys
-        :sell(_) => sells
+        :buy(stake) => buys.powi(stake)
+        :sell(stake) => sells.powi(stake)
         :pass => 1.0 - buys - sells
       }
     })

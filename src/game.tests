@@ -116,6 +116,20 @@ test "every rival thinks more of a ticket after you buy one than after you sell 
   for at, estimate in estimates(bought) { expect estimate > estimates(sold)[at] }
 }
 
+fn estimates_after(take game: Game, answer: Answer) -> List<Price> {
+  _ = game.answer(answer)
+  estimates(game)
+}
+
+test "three tickets move every rival further than one" {
+  game = Game(Bridge { pleats: [each(4, 6, 9); 12] }, each(1..4), seating, 1, limit: 3)
+  rising: List<Answer> = [:sell(3), :sell(1), :buy(1), :buy(3)]
+  moved = rising.map(answer => estimates_after(game, answer))
+  for at in 0..3 {
+    expect moved[0][at] < moved[1][at] < moved[2][at] < moved[3][at]
+  }
+}
+
 test "every rival thinks more of a ticket as the bridge survives, with no trading at all" {
   var game = Game(Bridge { pleats: [9; 12] }, each(0..4), seating, 1)
   for _ in 0..4 {
