@@ -47,7 +47,8 @@ fn play_round(edit game: Game, edit input: io.Reader) -> Bool {
         game.quote(price)
       }
       :your_answer(quote) => {
-        answer = player.ask_answer(edit input, screen.ask_for_answer(game, quote)) else return false
+        question = screen.ask_for_answer(game, quote)
+        answer = player.ask_answer(edit input, question, game.limit) else return false
         game.answer(answer)
       }
       :round_over => return true

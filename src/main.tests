@@ -59,6 +59,13 @@ test "a mistake or a call for help doesn't cost a turn" with scenarios {
   })
 }
 
+test "on a lone bridge, b 1 and s 1 are understood, and b 2 isn't" with scenarios {
+  with_tool(() => {
+    expect play_seven("b 1\n9\nS1\n") == play_seven("b\n9\ns\n")
+    expect play_seven("b 2\n") == play_seven("what\n")
+  })
+}
+
 test "quitting doesn't escape a bad trade" with scenarios {
   with_tool(() => {
     output = play_seven("b\nquit\nb\n")

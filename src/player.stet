@@ -1,7 +1,7 @@
 // Asks the player questions, a line at a time.
 import io
 import ./bridge { max_load, min_load }
-import ./market { Answer, Points, Price }
+import ./market { Answer, Points, Price, Stake, max_stake }
 import ./screen
 
 // These return none if the player quits, or the input ends.
@@ -11,13 +11,15 @@ pub fn ask_price(edit input: io.Reader, question: Str) -> Price? {
   ask(edit input, question, advice, parse_price)
 }
 
-pub fn ask_answer(edit input: io.Reader, question: Str) -> Answer? {
-  ask(
-    edit input,
-    question,
-    "Type b to buy, s to sell, or p or an empty line to pass.",
-    parse_answer,
-  )
+pub fn ask_answer(edit input: io.Reader, question: Str, limit: Stake) -> Answer? {
+  claim if succeeds and result is some(answer) { answer.tickets() <= limit }
+
+  var advice = "Type b to buy, s to sell, or p or an empty line to pass."
+  if limit > 1 {
+    advice.add("\n  For more tickets, add a number up to {limit}, such as b 2.")
+  }
+
+  ask(edit input, question, advice, reply => parse_answer(reply, limit))
 }
 
 fn ask<T: Owned>(edit input: io.Reader, question: Str, advice: Str, parse: fn(Str) -> T?) -> T? {
@@ -38,18 +40,44 @@ fn ask<T: Owned>(edit input: io.Reader, question: Str, advice: Str, parse: fn(St
 
 fn parse_price(reply: Str) -> Price? { Price.of(try Points.read(reply)) }
 
-fn parse_answer(reply: Str) -> Answer? {
-  // Only these words make a trade.
-  claim (result is some(:buy(1))) == (reply == "b" or reply == "buy")
-  claim (result is some(:sell(1))) == (reply == "s" or reply == "sell")
+fn parse_answer(reply: Str, limit: Stake) -> Answer? {
+  // Only these words make a trade, and it's for just the number that follows them.
+  claim every stake in 1..=max_stake {
+    (result == Answer.buy(stake))
+      == (stake <= limit and (asks_for(reply, "b", stake) or asks_for(reply, "buy", stake)))
+  }
+
+  claim every stake in 1..=max_stake {
+    (result == Answer.sell(stake))
+      == (stake <= limit and (asks_for(reply, "s", stake) or asks_for(reply, "sell", stake)))
+  }
+
   claim (result is some(:pass)) == (reply == "p" or reply == "pass" or reply == "")
 
-  match reply {
-    "buy" | "b" => :buy(1)
-    "sell" | "s" => :sell(1)
-    "pass" | "p" | "" => :pass
+  if reply is "pass" | "p" | "" { return :pass }
+  (word, stake) = split_stake(reply)
+  if stake > limit { return none }
+  match word {
+    "buy" | "b" => :buy(stake)
+    "sell" | "s" => :sell(stake)
     else => none
   }
+}
+
+// Says that the reply is this word and then this number, which may be left out if it's 1.
+spec fn asks_for(reply: Str, word: Str, stake: Int) -> Bool {
+  digit = if stake == 1 { "1" } else if stake == 2 { "2" } else { "3" }
+  (stake == 1 and reply == word)
+    or (reply.strip_suffix(digit) is some(rest) and rest.trim_end() == word)
+}
+
+// Any other number is left on the word, which then isn't understood.
+fn split_stake(reply: Str) -> (Str, Stake) {
+  for at, digit in ["1", "2", "3"] {
+    if reply.strip_suffix(digit) is some(word) { return (word.trim_end(), at + 1) }
+  }
+
+  (reply, 1)
 }
 
 test "a price is read exactly, or refused" {
@@ -58,4 +86,22 @@ test "a price is read exactly, or refused" {
   expect parse_price("27.0") == 27
   expect parse_price(each("", "b", "2.9", "27.1", "-8", "7.25", "7 8", "1e99", "9".repeat(40)))
     is none
+}
+
+test parse_answer {
+  "b", 3        => :buy(1)
+  "s 1", 1      => :sell(1)
+  "b 2", 2      => :buy(2)
+  "s2", 3       => :sell(2)
+  "sell 3", 3   => :sell(3)
+  "buy \t 3", 3 => :buy(3)
+  "", 3         => :pass
+  "b 2", 1      => none
+  "s 3", 2      => none
+}
+
+test "a number of tickets is read exactly, or refused" {
+  number = each("0", "4", "12", "02", "+2", "-1", "2.0", "1 2", "two", "²", "1".repeat(40))
+  expect parse_answer("{each("b", "b ", "sell ")}{number}", 3) is none
+  expect parse_answer(each("p 1", "p2", "pass 3", "1", "2", "2 b"), 3) is none
 }
