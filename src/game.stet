@@ -6,6 +6,11 @@ import ./bridge { Bridge, Load, Seat, Span, min_load }
 import ./market { Answer, Ledger, Points, Price, Quote, Stake, Turn, is_recorded }
 import ./rival { Persona, Rival, backs_estimate, estimate_from, pays, takes_clear_gain }
 
+// A rival, or none for you.
+pub type Bettor = Persona?
+
+pub type BridgeCount = Int where 1 <= it <= 12
+
 pub type Stage = your_quote | your_answer(Quote) | round_over
 
 // A quote, and what the quoter really thought, if it was a rival.
@@ -114,7 +119,13 @@ spec fn pays_rivals(rivals: [Rival?; 4], turn: Turn, limit: Stake) -> Bool {
 }
 
 // All that's revealed when the bridge falls.
-pub data Collapse { bridge: Bridge, held: Load, profits: List<Points>, diary: List<Entry> }
+pub data Collapse {
+  bridge: Bridge,
+  held: Load,
+  seating: [Bettor; 4],
+  profits: List<Points>,
+  diary: List<Entry>,
+}
 
 // Folds a bridge and seats the bettors. The same seed always deals the same game.
 pub fn deal(seed: Int, limit: Stake = 1) -> Game {
@@ -160,8 +171,7 @@ fn turn_of(seat: Seat, rivals: [Rival?; 4]) -> Stage {
 
 pub fn Game.your_span(self) -> Span { @bridge.span(@your_seat) }
 
-// Returns none for your own seat.
-pub fn Game.persona_at(self, seat: Seat) -> Persona? { @rivals[seat]?.persona }
+pub fn Game.persona_at(self, seat: Seat) -> Bettor { @rivals[seat]?.persona }
 
 pub fn Game.last_price(self, seat: Seat) -> Price? {
   // It's the price that was quoted in public, and never what the rival thought.
@@ -306,6 +316,7 @@ pub fn Game.add_coin(edit self) -> Collapse? {
   claim if result is some(collapse) {
     collapse.bridge == @bridge
       and collapse.held == @bridge.breaking_load()
+      and (every seat in 0..4 { collapse.seating[seat] == @persona_at(seat) })
       and collapse.profits == @ledger.profits(collapse.held)
       and collapse.profits.sum(profit => profit.units) == 0
   }
@@ -314,6 +325,7 @@ pub fn Game.add_coin(edit self) -> Collapse? {
     return Collapse {
       bridge: @bridge,
       held: @coins,
+      seating: [@persona_at(0), @persona_at(1), @persona_at(2), @persona_at(3)],
       profits: @ledger.profits(@coins),
       diary: @diary,
     }
