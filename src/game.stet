@@ -3,7 +3,7 @@
 import random
 import ./belief { News }
 import ./bridge { Bridge, Load, Seat, Span, min_load }
-import ./market { Answer, Ledger, Points, Price, Quote, Stake, Turn, is_recorded }
+import ./market { Answer, Ledger, Points, Price, Quote, Stake, Turn, is_recorded, max_stake }
 import ./rival { Persona, Rival, backs_estimate, estimate_from, pays, takes_clear_gain }
 
 // A rival, or none for you.
@@ -130,12 +130,31 @@ pub data Collapse {
 // Folds a bridge and seats the bettors. The same seed always deals the same game.
 pub fn deal(seed: Int, limit: Stake = 1) -> Game {
   claim result.news == [] and result.coins == min_load and result.ledger == Ledger.new()
+  claim result.limit == limit
 
   var rng = random.new(seed)
   folded = bridge.fold(edit rng)
   var personas: [Persona; 3] = [:ada, :bram, :cleo]
   rng.shuffle(edit personas)
   Game(folded, your_seat: rng.below(4), personas: personas, bluff_seed: rng.next(), limit: limit)
+}
+
+const seed_step = 1_000_000_000
+
+// Returns the highest seed that leaves one for each later bridge.
+pub fn max_seed(bridges: BridgeCount) -> Int { Int.max_value() - seed_step * (bridges - 1) }
+
+// Deals all of a match's bridges at once, in the order of play.
+pub fn deal_match(seed: Int, bridges: BridgeCount) -> List<Game> {
+  require seed <= max_seed(bridges)
+  claim result.size == bridges
+
+  // The stakes rise, and rivals and accounts start afresh.
+  claim every at, game in result {
+    game.limit == min(at + 1, 3) and game.news == [] and game.ledger == Ledger.new()
+  }
+
+  List.filled_by(bridges, at => deal(seed + seed_step * at, limit: min(at + 1, max_stake)))
 }
 
 // The rivals sit in the order of `personas`.

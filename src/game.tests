@@ -141,6 +141,25 @@ test "every rival thinks more of a ticket as the bridge survives, with no tradin
   }
 }
 
+test "each bridge of a match is dealt from a seed 1,000,000,000 higher, for rising stakes" {
+  seed = each(7, -3_000_000_001, Int.min_value(), 9_223_372_025_854_775_807)
+  games = deal_match(seed, 12)
+  moves = [Move { price: 8, answer: :pass }; 5]
+  expect games.map(game => game.limit) == [1, 2, 3, 3, 3, 3, 3, 3, 3, 3, 3, 3]
+  for at, game in games {
+    // The collapse has the pleats, the seats and the bluffs.
+    (_, in_match) = play(Game { ..game, limit: 1 }, moves)
+    (_, alone) = play(deal(seed + at * 1_000_000_000), moves)
+    expect in_match == alone
+  }
+}
+
+test max_seed {
+  1  => 9_223_372_036_854_775_807
+  2  => 9_223_372_035_854_775_807
+  12 => 9_223_372_025_854_775_807
+}
+
 test "every seating gets dealt" {
   var seatings = Set<List<Persona?>>()
   for seed in 0..300 {
