@@ -94,6 +94,7 @@ spec fn last_in(diary: [Entry], seat: Int) -> Price? {
 pub spec fn looks_the_same(a: Game, b: Game) -> Bool {
   a.your_seat == b.your_seat
     and a.bridge.span(a.your_seat) == b.bridge.span(b.your_seat)
+    and a.limit == b.limit
     and a.coins == b.coins
     and a.ledger == b.ledger
     and a.news == b.news

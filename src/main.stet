@@ -1,21 +1,24 @@
-// paper-bridge [--seed N]
+// paper-bridge [--bridges N] [--seed N]
 //
-// Plays one bridge, reading the player's moves from standard input.
+// Plays one bridge or a match of several, reading the player's moves from standard input.
 import cli
 import io
-import ./game { Game }
+import ./game { BridgeCount, Collapse, Game }
 import ./player
+import ./score { Score }
 import ./screen
 
 // Coins on a Paper Bridge: trade with three rivals on when a pleated bridge will collapse.
 data Options {
-  seed: Int?,  // play the bridge with this number, instead of a new one
-}
+  bridges: BridgeCount = 1,  // play a match, for rising stakes
+  seed: Int?,                // play the bridge with this number, instead of a new one
+} where (seed else 0) <= game.max_seed(bridges), "--seed is too high for that many bridges"
 
-Options is cli.Cli { seed as "--seed N" }
+Options is cli.Cli { bridges as "--bridges N", seed as "--seed N" }
 
-// There's only one game, so its bridge can't be swapped for another.
-claim before Game.new(_, _, _, _) { not Game.new called }
+// Every bridge is dealt before play starts, so none can be swapped for a new one.
+claim before game.deal_match(_, _) { not game.deal_match called and not play_round called }
+claim never uses Game.new except [game.deal_match]
 
 // Your quote or your answer is the one that was last read from you.
 claim before Game.quote(_, price) { last player.ask_price returned some(said) and said == price }
@@ -38,17 +41,18 @@ fn print_lines(lines: [Text]) {
 }
 
 // Returns false if the player left before the end of the round.
-fn play_round(edit game: Game, edit input: io.Reader) -> Bool {
-  print_lines(screen.round(game))
+fn play_round(edit game: Game, score: Score, edit input: io.Reader) -> Bool {
+  rules = screen.rules(score)
+  print_lines(screen.round(game, score))
   loop {
     turn = match game.stage {
       :your_quote => {
-        price = player.ask_price(edit input, screen.ask_for_quote()) else return false
+        price = player.ask_price(edit input, rules, screen.ask_for_quote()) else return false
         game.quote(price)
       }
       :your_answer(quote) => {
         question = screen.ask_for_answer(game, quote)
-        answer = player.ask_answer(edit input, question, game.limit) else return false
+        answer = player.ask_answer(edit input, rules, question, game.limit) else return false
         game.answer(answer)
       }
       :round_over => return true
@@ -58,30 +62,62 @@ fn play_round(edit game: Game, edit input: io.Reader) -> Bool {
   }
 }
 
+data Ending { collapse: Collapse, has_left: Bool }
+
 // Leaving doesn't undo any trades, so the coins go on until the tickets can be paid.
-fn play(edit game: Game) {
-  var input = io.stdin(), is_trading = true
-  Console.print(screen.rules)
+fn play_bridge(edit game: Game, score: Score, edit input: io.Reader) -> Ending {
+  var is_trading = true
   loop {
-    if is_trading and not play_round(edit game, edit input) {
+    if is_trading and not play_round(edit game, score, edit input) {
       is_trading = false
       print_lines(["  Trading is closed. The trades so far still stand.", ""])
     }
 
     if game.add_coin() is some(collapse) {
       print_lines(screen.collapse(game, collapse))
-      return
+      return Ending { collapse, has_left: not is_trading }
     }
 
     Console.print(screen.coin_held(game))
   }
 }
 
+fn play(edit games: [Game]) {
+  var input = io.stdin(), score = Score(games.size)
+  rules = screen.rules(score)
+  Console.print(rules)
+  for edit game in games {
+    if score.played > 0
+        and player.ask_to_go_on(edit input, rules, screen.ask_to_go_on(score)) is none {
+      print_lines(["", screen.match_left])
+      return
+    }
+
+    if score.is_match() { print_lines(["", screen.heading(game, score)]) }
+    ending = play_bridge(edit game, score, edit input)
+    if not score.is_match() { return }
+
+    score.add(ending.collapse)
+    print_lines(screen.standings(score))
+    if ending.has_left {
+      Console.print(screen.match_left)
+      return
+    }
+  }
+
+  Console.print(screen.match_over(score))
+}
+
 fn main() -> u8 {
   options = cli.read<Options>("paper-bridge") catch e { return cli.report(e) }
   seed = options.seed else Random.below(1_000_000_000)
-  var dealt = game.deal(seed)
+  var dealt = game.deal_match(seed, options.bridges)
   play(edit dealt) catch e { return io.report(2, "paper-bridge: {e}") }
-  Console.print("To play this bridge again, add --seed {seed}")
+  if options.bridges == 1 {
+    Console.print("To play this bridge again, add --seed {seed}")
+  } else {
+    Console.print("To play this match again, add --bridges {options.bridges} --seed {seed}")
+  }
+
   0
 }

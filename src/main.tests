@@ -36,6 +36,35 @@ test "a wrong option is refused" with scenarios {
   })
 }
 
+test "a match has 1 to 12 bridges" with scenarios {
+  with_tool(() => {
+    for bridges in ["0", "13", "-1", "2.5", "many"] {
+      run = run_command("--bridges={bridges}")
+      expect run.exit_code == 2 and run.stdout == "" and run.stderr.contains("--bridges")
+    }
+  })
+}
+
+test "a seed is refused just when its last bridge would be out of range" with scenarios {
+  with_tool(() => {
+    run = run_command("--bridges 2 --seed 9223372035854775808")
+    expect run.exit_code == 2 and run.stdout == "" and run.stderr.contains("--seed")
+    expect run_command("--bridges 2 --seed 9223372035854775807").exit_code == 0
+    expect run_command("--seed 9223372036854775807").exit_code == 0
+  })
+}
+
+test "a match is won on the totals, unless you leave it, even at the last question" with scenarios {
+  with_tool(() => {
+    moves = "b\nb\nb\n3.9\n\np\ns\np\n"
+    finished = run_command("--bridges 2 --seed 260410", input: "{moves}5.2\n").stdout
+    expect finished.contains("Match over. Ada wins with +5.4. You end on +2.0.")
+    left = run_command("--bridges 2 --seed 260410", input: "{moves}quit\n").stdout
+    expect left.contains("Standings after 2 of 2") and left.contains("You left the match")
+    expect not left.contains("Match over.")
+  })
+}
+
 test "each question is printed before the game waits for its answer" with scenarios {
   with_tool(() => {
     process = start_command("--seed 7")
@@ -342,7 +371,7 @@ fn look_on(output: Str, seed: Int, typed: [Line]) {
   var onlooker = Onlooker { printed: Deque(), typed: Deque(), names, you, span: revealed.span(you) }
   for line in output.lines() { onlooker.printed.push_back(line) }
   for line in typed { onlooker.typed.push_back(line) }
-  onlooker.see(screen.rules.lines().map(line => "{line}"))
+  onlooker.see(screen.rules(Score(1)).lines().map(line => "{line}"))
 
   var is_trading = true
   for coins in 3..=27 {

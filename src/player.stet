@@ -2,16 +2,15 @@
 import io
 import ./bridge { max_load, min_load }
 import ./market { Answer, Points, Price, Stake, max_stake }
-import ./screen
 
-// These return none if the player quits, or the input ends.
+// These return none if the player quits, or the input ends. Help prints `rules`.
 
-pub fn ask_price(edit input: io.Reader, question: Str) -> Price? {
+pub fn ask_price(edit input: io.Reader, rules: Str, question: Str) -> Price? {
   advice = "Type a price from {min_load} to {max_load}, with at most one decimal, such as 7.5."
-  ask(edit input, question, advice, parse_price)
+  ask(edit input, rules, question, advice, parse_price)
 }
 
-pub fn ask_answer(edit input: io.Reader, question: Str, limit: Stake) -> Answer? {
+pub fn ask_answer(edit input: io.Reader, rules: Str, question: Str, limit: Stake) -> Answer? {
   claim if succeeds and result is some(answer) { answer.tickets() <= limit }
 
   var advice = "Type b to buy, s to sell, or p or an empty line to pass."
@@ -19,23 +18,40 @@ pub fn ask_answer(edit input: io.Reader, question: Str, limit: Stake) -> Answer?
     advice.add("\n  For more tickets, add a number up to {limit}, such as b 2.")
   }
 
-  ask(edit input, question, advice, reply => parse_answer(reply, limit))
+  ask(edit input, rules, question, advice, reply => parse_answer(reply, limit))
 }
 
-fn ask<T: Owned>(edit input: io.Reader, question: Str, advice: Str, parse: fn(Str) -> T?) -> T? {
+pub data Ready {}
+
+pub fn ask_to_go_on(edit input: io.Reader, rules: Str, question: Str) -> Ready? {
+  advice = "Type an empty line to go on, or quit."
+  ask(edit input, rules, question, advice, parse_ready)
+}
+
+fn ask<T: Owned>(
+  edit input: io.Reader,
+  rules: Str,
+  question: Str,
+  advice: Str,
+  parse: fn(Str) -> T?,
+) -> T? {
   loop {
     Console.print(question)
     line = try input.read_line()
     reply = line.trim().utf8_lossy().lower_ascii()
     match reply {
       "quit" | "q" => return none
-      "help" | "h" | "?" => Console.print("\n{screen.rules}\n")
+      "help" | "h" | "?" => Console.print("\n{rules}\n")
       else => {
         if parse(reply) is some(value) { return value }
         Console.print("  {advice}")
       }
     }
   }
+}
+
+fn parse_ready(reply: Str) -> Ready? {
+  if reply == "" { Ready {} } else { none }
 }
 
 fn parse_price(reply: Str) -> Price? { Price.of(try Points.read(reply)) }

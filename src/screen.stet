@@ -1,11 +1,12 @@
 // The words that the player reads. Each function returns whole lines.
 import ./belief { Belief, News, formed_by }
 import ./bridge { Seat, min_load }
-import ./game { Collapse, Entry, Game, looks_the_same }
+import ./game { Bettor, Collapse, Entry, Game, looks_the_same }
 import ./market { Points, Price, Quote, Turn, points }
 import ./picture
+import ./score { Score }
 
-pub const rules = """
+const bridge_rules = """
   COINS ON A PAPER BRIDGE
 
   The bridge has 12 pleats, each with a hidden strength from 1 to 9. Any three
@@ -26,21 +27,42 @@ pub const rules = """
   Type help to see this again, or quit to stop trading and watch it fall.
   """
 
+pub fn rules(score: Score) -> Text {
+  if not score.is_match() { return bridge_rules }
+  """
+    {bridge_rules}
+
+    This is a match of {score.bridges} bridges, and the biggest total wins. An answer may be for
+    up to 2 tickets on the second bridge, and up to 3 after that: type b 2 or s 3.
+    If you quit, the match ends there, and nobody wins it.
+    """
+}
+
 // Until the collapse, the words don't depend on a hidden pleat, or on what a rival really thinks.
 // That main prints nothing else is only tested.
-pub proof fn keeps_secrets(a: Game, b: Game, quote: Quote, turn: Turn) {
+pub proof fn keeps_secrets(a: Game, b: Game, score: Score, quote: Quote, turn: Turn) {
   require looks_the_same(a, b)
 
-  claim round(a) == round(b)
+  claim heading(a, score) == heading(b, score)
+  claim round(a, score) == round(b, score)
   claim ask_for_answer(a, quote) == ask_for_answer(b, quote)
   claim answers(a, turn) == answers(b, turn)
   claim coin_held(a) == coin_held(b)
 }
 
-pub fn round(game: Game) -> List<Text> {
+pub fn heading(game: Game, score: Score) -> Text {
+  stakes = if game.limit == 1 { "1 ticket" } else { "up to {game.limit} tickets" }
+  "*** Bridge {score.played + 1} of {score.bridges}: {stakes} an answer ***"
+}
+
+pub fn round(game: Game, score: Score) -> List<Text> {
   var lines: List<Text> = ["", "=== Round {game.coins - min_load + 1}: {game.coins} coins ===", ""]
   lines += picture.standing(game.coins, game.your_seat, game.your_span())
   lines.push(picture.seat_row("", seat => name(game, seat)))
+  if score.played > 0 {
+    lines.push(picture.seat_row("match", seat => signed(score.total(game.persona_at(seat)))))
+  }
+
   if game.coins > min_load {
     lines.push(picture.seat_row("quoted", seat => game.last_price(seat)?.text() else ""))
     lines.push(tickets_row(game))
@@ -117,7 +139,7 @@ pub fn collapse(game: Game, fall: Collapse) -> List<Text> {
   }
 
   lines.push("It held {fall.held} coins, so each ticket pays {fall.held} points.")
-  lines + [verdict(game, fall.profits)]
+  lines + [verdict(fall.seating, fall.profits)]
 }
 
 fn is_bluff(entry: Entry) -> Bool { entry.estimate is some(truth) and truth != entry.quote.price }
@@ -139,16 +161,36 @@ fn quote_rows(diary: [Entry]) -> List<Text> {
   rows
 }
 
-fn verdict(game: Game, profits: [Points]) -> Text {
+pub fn standings(score: Score) -> List<Text> {
+  rows = score.standings().map(row => {
+    "  {row.place}. {title(row.bettor).pad_end(4)} {signed(row.total).pad_start(9)}"
+  })
+
+  ["", "Standings after {score.played} of {score.bridges} bridges:"] + rows + [""]
+}
+
+pub fn ask_to_go_on(score: Score) -> Text {
+  "Press Enter for bridge {score.played + 1}, or type quit."
+}
+
+pub const match_left = "You left the match, so nobody wins it."
+
+pub fn match_over(score: Score) -> Text {
+  rows = score.standings()
+  "Match over. {verdict(rows.map(row => row.bettor), rows.map(row => row.total))}"
+}
+
+// Those who tie are named in the order given.
+fn verdict(bettors: [Bettor], profits: [Points]) -> Text {
   best = profits.max() else panic("there are four bettors")
   if best == 0 { return "Everyone breaks even." }
 
   var winners = List<Text>()
-  for seat in 0..4 {
-    if profits[seat] == best { winners.push(name(game, seat)) }
+  for at, bettor in bettors {
+    if profits[at] == best { winners.push(title(bettor)) }
   }
 
-  yours = profits[game.your_seat]
+  yours = profits[bettors.find(none) else panic("you are one of the bettors")]
   verb = if winners.size > 1 { "tie" } else if yours == best { "win" } else { "wins" }
   headline = "{winners.join(" and ")} {verb} with {signed(best)}"
   if yours == best { "{headline}!" } else { "{headline}. You end on {signed(yours)}." }
@@ -161,7 +203,8 @@ fn tickets_row(game: Game) -> Text {
   })
 }
 
-fn name(game: Game, seat: Seat) -> Text { game.persona_at(seat)?.title else "You" }
+fn name(game: Game, seat: Seat) -> Text { title(game.persona_at(seat)) }
+fn title(bettor: Bettor) -> Text { bettor?.title else "You" }
 
 fn signed(points: Points) -> Text {
   if points > 0 { "+{points}" } else { "{points}" }

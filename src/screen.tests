@@ -41,7 +41,7 @@ test "a huge stake still fits on one line" {
 
 // Makes the same move on every turn, which runs up the largest accounts, and returns the screens.
 fn screens_of(take game: Game, price: Price, answer: Answer) -> List<Text> {
-  var lines = round(game)
+  var lines = round(game, Score(1))
   loop {
     match game.stage {
       :your_quote => {
@@ -54,7 +54,7 @@ fn screens_of(take game: Game, price: Price, answer: Answer) -> List<Text> {
       }
       :round_over => {
         if game.add_coin() is some(fall) { return lines + collapse(game, fall) }
-        lines += [coin_held(game)] + round(game)
+        lines += [coin_held(game)] + round(game, Score(1))
       }
     }
   }
@@ -79,8 +79,8 @@ test "the first screen is the same whatever the hidden pleats are" (
 ) {
   var refolded = other
   for at in 3 * seat..3 * seat + 3 { refolded.pleats[at] = one.pleats[at] }
-  expect round(Game(one, seat, [:ada, :bram, :cleo], 0))
-    == round(Game(refolded, seat, [:ada, :bram, :cleo], 0))
+  expect round(Game(one, seat, [:ada, :bram, :cleo], 0), Score(1))
+    == round(Game(refolded, seat, [:ada, :bram, :cleo], 0), Score(1))
 }
 
 test "the diary shows up a bluff, and leaves gaps where nobody got to quote" {
@@ -94,9 +94,9 @@ test "the diary shows up a bluff, and leaves gaps where nobody got to quote" {
 }
 
 test "the biggest profit wins" {
-  game = Game(folded, 1, [:ada, :bram, :cleo], 0)
-  expect verdict(game, [1, 2.5, -3.5, 0]) == "You win with +2.5!"
-  expect verdict(game, [1, -2.5, -3.5, 5]) == "Cleo wins with +5.0. You end on -2.5."
-  expect verdict(game, [2, 2, -4, 0]) == "Ada and You tie with +2.0!"
-  expect verdict(game, [0, 0, 0, 0]) == "Everyone breaks even."
+  seating: [Bettor; 4] = [:ada, none, :bram, :cleo]
+  expect verdict(seating, [1, 2.5, -3.5, 0]) == "You win with +2.5!"
+  expect verdict(seating, [1, -2.5, -3.5, 5]) == "Cleo wins with +5.0. You end on -2.5."
+  expect verdict(seating, [2, 2, -4, 0]) == "Ada and You tie with +2.0!"
+  expect verdict(seating, [0, 0, 0, 0]) == "Everyone breaks even."
 }
