@@ -14,6 +14,29 @@ fn play_seven(input: Str) -> Text {
   run.stdout
 }
 
+const transcripts = embed "transcripts/"
+
+// The owner gave the exact output of each of these, which is in the transcript of the same name.
+table Example          | args: Str                   | input: Str {
+  lone_bridge          | "--bridges 1 --seed 7"      | "b 2\np\n9\np\ns 1\nquit\n"
+  help_and_quit        | "--bridges 12 --seed 7"     | "help\np\n9\np\ns\nquit\n"
+  quit_between_bridges | "--bridges 3 --seed 227900" | "s\ns\ns\n4.7\nb\nquit\n"
+  won_on_totals        | "--bridges 2 --seed 260410" | "b\nb\nb\n3.9\n\np\ns\np\n5.2\n"
+  over_the_limit       | "--bridges 2 --seed 227011" | "p\np\np\n6.2\n\np\n9.6\np\nb 3\nb 0\np 2\nS2\n"
+  three_tickets        | "--bridges 4 --seed 225150" | "8.9\np\np\np\n5.5\np\np\np\n\np\np\n8.4\nsell 2\n\nbuy 3\n"
+}
+
+test "the words and the layout are just as the owner gave them" with scenarios {
+  example = each(Example.all)
+  transcript = transcripts.first_where(((name, _)) => name == "{example.name}.txt")
+    else panic("a transcript is missing")
+  with_tool(() => {
+    run = run_command(example.args, input: example.input)
+    expect run.exit_code == 0 and run.stderr == ""
+    expect run.stdout == transcript.1.utf8_lossy()
+  })
+}
+
 test "a seed repeats its game, and a new game says what its seed was" with scenarios {
   with_tool(() => {
     output = run_command("").stdout
@@ -62,6 +85,32 @@ test "a match is won on the totals, unless you leave it, even at the last questi
     left = run_command("--bridges 2 --seed 260410", input: "{moves}quit\n").stdout
     expect left.contains("Standings after 2 of 2") and left.contains("You left the match")
     expect not left.contains("Match over.")
+  })
+}
+
+// This plays out the first of three bridges.
+fn after_first_bridge(input: Str) -> Text {
+  run_command("--bridges 3 --seed 227900", input: "s\ns\ns\n4.7\n{input}").stdout
+}
+
+test "between bridges, help and quit work, and only an empty line goes on" with scenarios {
+  with_tool(() => {
+    question = "Press Enter for bridge 2, or type quit."
+    expect after_first_bridge("help\n")
+      .contains("{question}\n\n{screen.rules(Score(3))}\n\n{question}")
+    expect after_first_bridge("Q\n\n") == after_first_bridge("")
+    expect not after_first_bridge("p\n8\n").contains("*** Bridge 2")
+    expect after_first_bridge(" \r\n").contains("*** Bridge 2")
+  })
+}
+
+test "a new match says what its seed was, on its last line alone" with scenarios {
+  with_tool(() => {
+    input = "\n8\n".repeat(200)
+    output = run_command("--bridges 2", input: input).stdout
+    seed = output.words().last() else panic("the game printed something")
+    expect output.contains("Match over.") and output.count(seed) == 1
+    expect run_command("--bridges 2 --seed {seed}", input: input).stdout == output
   })
 }
 

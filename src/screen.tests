@@ -100,3 +100,33 @@ test "the biggest profit wins" {
   expect verdict(seating, [2, 2, -4, 0]) == "Ada and You tie with +2.0!"
   expect verdict(seating, [0, 0, 0, 0]) == "Everyone breaks even."
 }
+
+// The score after one bridge. The profits are Cleo's, Bram's, Ada's and yours.
+fn score_of(profits: List<Points>) -> Score {
+  var score = Score(2)
+  score.add(Collapse {
+    bridge: folded,
+    held: 9,
+    seating: [:cleo, :bram, :ada, none],
+    profits,
+    diary: [],
+  })
+
+  score
+}
+
+test "the biggest total wins a match, and ties are named in the order of the standings" {
+  expect match_over(score_of([2, -4, 0, 2])) == "Match over. You and Cleo tie with +2.0!"
+  expect match_over(score_of([0, 2, 2, -4]))
+    == "Match over. Ada and Bram tie with +2.0. You end on -4.0."
+  expect match_over(score_of([0, 0, 0, 0])) == "Match over. Everyone breaks even."
+}
+
+// Nobody can lose 25 points on each of 18 tickets a round, for 25 rounds on 12 bridges.
+test "the largest totals fit their columns" {
+  score = score_of([45_000, 45_000, 45_000, -135_000])
+  expect match_over(score).size <= 80
+  expect standings(score)[4..6] == ["  1. Cleo  +45000.0", "  4. You  -135000.0"]
+  expect round(Game(folded, 1, [:ada, :bram, :cleo], 0), score)
+    .has("match     | +45000.0  | -135000.0 | +45000.0  | +45000.0  |")
+}
