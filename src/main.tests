@@ -1,8 +1,9 @@
 // These tests run the real main on a simulated machine.
+import random
 import server/scenarios { becomes_true, run_command, start_command }
 import ./belief { Belief }
 import ./bridge { Bridge, Load, Seat, Span }
-import ./market { Answer, Points, Price }
+import ./market { Answer, Points, Price, Stake }
 import ./picture
 
 fn with_tool(scene: fn()) { scenarios.run(main, autostart: false, scene) }
@@ -197,10 +198,16 @@ fn audit(output: Str) {
     if line.starts_with("Your quote.") { quoter = "You" }
     if line.ends_with("(p)ass?") { quoter = line.cut(' ').0 }
     for sentence in line.split_text(". ") {
-      [who, verb, "at", price] = sentence.words().list() else continue
+      var words = sentence.words().list(), count = 1
+      if words.get(2)?.to_int() is some(several) {
+        count = several
+        _ = words.remove(2)
+      }
+
+      [who, verb, "at", price] = words else continue
       gain = if verb.starts_with("buy") { held - number(price) } else { number(price) - held }
-      profits.get_or_insert(who, 0) += gain
-      profits.get_or_insert(quoter, 0) -= gain
+      profits.get_or_insert(who, 0) += gain * count
+      profits.get_or_insert(quoter, 0) -= gain * count
     }
   }
 
@@ -210,14 +217,16 @@ fn audit(output: Str) {
 }
 
 // A line that you might type, and what it means at each kind of question.
-table Line | text: Str | answer: Answer? | price: Price? {
-  buy      | "b"       | :buy(1)         | none
-  sell     | "sell"    | :sell(1)        | none
-  blank    | ""        | :pass           | none
-  low      | "3"       | none            | 3
-  fair     | "8.4"     | none            | 8.4
-  high     | "27"      | none            | 27
-  nonsense | "häh"     | none            | none
+table Line   | text: Str | answer: Answer? | price: Price? {
+  buy        | "b"       | :buy(1)         | none
+  sell       | "sell"    | :sell(1)        | none
+  buy_two    | "b 2"     | :buy(2)         | none
+  sell_three | "S3"      | :sell(3)        | none
+  blank      | ""        | :pass           | none
+  low        | "3"       | none            | 3
+  fair       | "8.4"     | none            | 8.4
+  high       | "27"      | none            | 27
+  nonsense   | "häh"     | none            | none
 }
 
 // Follows a game's output, and works out for itself what each line should say. It only knows what
@@ -226,9 +235,13 @@ table Line | text: Str | answer: Answer? | price: Price? {
 type Onlooker {
   printed: Deque<Text>,
   typed: Deque<Line>,
-  names: List<Text>,
-  you: Seat,
-  span: Span,
+  totals: Map<Text, Points> = Map(),  // by name, and empty until the first collapse
+
+  // The rest start afresh on each bridge.
+  names: List<Text> = [],
+  you: Seat = 0,
+  span: Span = [1; 3],
+  limit: Stake = 1,
   quotes: List<Points> = [],  // of every finished turn
   tickets: [Int; 4] = [0; 4],
   cash: [Points; 4] = [0; 4],
@@ -240,10 +253,18 @@ fn Onlooker.see(edit self, lines: List<Text>) {
   for line in lines { expect @printed.pop_front() == line }
 }
 
+fn Onlooker.see_text(edit self, text: Str) { @see(text.lines().map(line => "{line}")) }
+
+fn Onlooker.total(self, name: Str) -> Points { @totals.get(name) else panic("a total is missing") }
+
 fn Onlooker.see_screen(edit self, coins: Load) {
   @see(["", "=== Round {coins - 2}: {coins} coins ===", ""])
   @see(picture.standing(coins, @you, @span))
   @see([picture.seat_row("", seat => @names[seat])])
+  if @totals.size > 0 {
+    @see([picture.seat_row("match", seat => signed(@total(@names[seat])))])
+  }
+
   if coins > 3 {
     @see([picture.seat_row("quoted", seat => "{@quotes.last_items(4)[seat]}")])
     @see_tickets()
@@ -276,12 +297,12 @@ fn plus(is_positive: Bool) -> Str {
 }
 
 // Returns the first line that fits the question, or none if the input ends.
-fn Onlooker.reply(edit self, question: Text, advice: Text, fits: fn(Line) -> Bool) -> Line? {
+fn Onlooker.reply(edit self, question: Text, advice: Str, fits: fn(Line) -> Bool) -> Line? {
   loop {
     @see([question])
     line = try @typed.pop_front()
     if fits(line) { return line }
-    @see([advice])
+    @see_text(advice)
   }
 }
 
@@ -296,9 +317,14 @@ fn Onlooker.see_quote(edit self, quoter: Seat) -> (Points, Answer)? {
 
   price = number(@peek().words().get(2) else panic("a quote is missing"))
   offer = "(b)uy at {price + 0.5}, (s)ell at {price - 0.5} or (p)ass?"
-  advice = "  Type b to buy, s to sell, or p or an empty line to pass."
+  var advice = "  Type b to buy, s to sell, or p or an empty line to pass."
+  limit = @limit
+  if limit > 1 {
+    advice.add("\n  For more tickets, add a number up to {limit}, such as b 2.")
+  }
+
   line = try @reply("{@names[quoter]} quotes {price}. {offer}", advice, typed => {
-    typed.answer is not none
+    typed.answer is some(answer) and answer.tickets() <= limit
   })
 
   (price, try line.answer)
@@ -316,7 +342,7 @@ fn Onlooker.see_answers(edit self, quoter: Seat, price: Points, yours: Answer) {
   for seat, name in copy @names {
     if seat == quoter { continue }
     answer = if seat == @you { yours } else { answer_of(name, @peek()) }
-    expect answer.tickets() <= 1
+    expect answer.tickets() <= @limit
     if answer is :pass {
       line.add(if seat == @you { " You pass." } else { " {name} passes." })
       continue
@@ -373,8 +399,9 @@ fn Onlooker.see_past_quotes(edit self, round: Int, prices: [Points]) -> Bool {
   has_bluff
 }
 
-fn Onlooker.see_verdict(edit self, profits: [Points]) {
-  verdict = @printed.pop_front() else panic("the verdict is missing")
+fn Onlooker.see_verdict(edit self, profits: [Points], prefix: Str = "") {
+  line = @printed.pop_front() else panic("the verdict is missing")
+  verdict = line.strip_prefix(prefix) else panic("the verdict starts wrongly")
   best = profits.max() else panic("there are four bettors")
   if best == 0 {
     expect verdict == "Everyone breaks even."
@@ -409,41 +436,107 @@ fn Onlooker.see_collapse(edit self, revealed: Bridge, held: Load) {
 
   @see(["It held {held} coins, so each ticket pays {held} points."])
   @see_verdict(profits)
+  for seat, name in @names { @totals.get_or_insert(name, 0) += profits[seat] }
 }
 
-// Accounts for every line of a game.
-fn look_on(output: Str, seed: Int, typed: [Line]) {
+// `output` is this bridge's part. Returns false if the input ended during it.
+fn Onlooker.see_bridge(edit self, output: Str, seed: Int, limit: Stake) -> Bool {
   names = cells(ending(output), "")
   you = names.find("You") else panic("you have no seat")
-  var revealed = Bridge { pleats: [1; 12] }
+  var revealed = Bridge { pleats: [1; 12] }, rng = random.new(seed)
   for at, pleat in revealed_pleats(output) { revealed.pleats[at] = pleat.to_int(:down) }
-  var onlooker = Onlooker { printed: Deque(), typed: Deque(), names, you, span: revealed.span(you) }
-  for line in output.lines() { onlooker.printed.push_back(line) }
-  for line in typed { onlooker.typed.push_back(line) }
-  onlooker.see(screen.rules(Score(1)).lines().map(line => "{line}"))
+  expect revealed == bridge.fold(edit rng)
+  self = Onlooker {
+    printed: @printed,
+    typed: @typed,
+    totals: @totals,
+    names,
+    you,
+    span: revealed.span(you),
+    limit,
+  }
 
   var is_trading = true
   for coins in 3..=27 {
-    is_trading = is_trading and onlooker.see_round(coins)
-    if onlooker.peek().ends_with("COLLAPSES!") {
-      onlooker.see_collapse(revealed, coins)
+    is_trading = is_trading and @see_round(coins)
+    if @peek().ends_with("COLLAPSES!") {
+      @see_collapse(revealed, coins)
       break
     }
 
-    onlooker.see(["Coin {coins + 1} goes on... and the bridge holds."])
+    @see(["Coin {coins + 1} goes on... and the bridge holds."])
   }
 
-  onlooker.see(["To play this bridge again, add --seed {seed}"])
+  audit(output)
+  is_trading
+}
+
+fn Onlooker.see_standings(edit self, played: Int, bridges: Int) {
+  @see(["", "Standings after {played} of {bridges} bridges:"])
+  names = ["You", "Ada", "Bram", "Cleo"].sorted_by(name => -@total(name).units)
+  var place = 1
+  for at, name in names {
+    if at > 0 and @total(name) != @total(names[at - 1]) { place = at + 1 }
+    @see(["  {place}. {name}{signed(@total(name)).pad_start(14 - name.size)}"])
+  }
+
+  expect @totals.values().sum() == 0
+  @see([""])
+}
+
+// Returns false if the input ended before the match did.
+fn Onlooker.see_match(edit self, output: Str, seed: Int, bridges: Int) -> Bool {
+  parts = output.split_text("*** Bridge ")
+  for nth in 1..=bridges {
+    if nth > 1 {
+      question = "Press Enter for bridge {nth}, or type quit."
+      reply = @reply(question, "  Type an empty line to go on, or quit.", line => line is :blank)
+      if reply is none {
+        @see([""])
+        return false
+      }
+    }
+
+    limit = min(nth, 3)
+    stakes = if nth == 1 { "1 ticket" } else { "up to {limit} tickets" }
+    @see(["", "*** Bridge {nth} of {bridges}: {stakes} an answer ***"])
+    has_stayed = @see_bridge(parts[nth], seed + (nth - 1) * 1_000_000_000, limit)
+    @see_standings(nth, bridges)
+    if not has_stayed { return false }
+  }
+
+  true
+}
+
+// Accounts for every line of a game or a match.
+fn look_on(output: Str, seed: Int, bridges: Int, typed: [Line]) {
+  var onlooker = Onlooker { printed: Deque(), typed: Deque() }
+  for line in output.lines() { onlooker.printed.push_back(line) }
+  for line in typed { onlooker.typed.push_back(line) }
+  onlooker.see_text(screen.rules(Score(bridges)))
+  if bridges == 1 {
+    _ = onlooker.see_bridge(output, seed, limit: 1)
+    onlooker.see(["To play this bridge again, add --seed {seed}"])
+  } else {
+    if onlooker.see_match(output, seed, bridges) {
+      onlooker.see_verdict(onlooker.names.map(name => onlooker.total(name)), "Match over. ")
+    } else {
+      onlooker.see(["You left the match, so nobody wins it."])
+    }
+
+    onlooker.see(["To play this match again, add --bridges {bridges} --seed {seed}"])
+  }
+
   expect onlooker.printed.is_empty()
 }
 
-fn play_and_check(seed: Int, lines: [Line]) {
-  typed = List.filled(30, copy lines).join([])
+fn play_and_check(seed: Int, lines: [Line], bridges: Int = 1, repeats: Int = 30) {
+  typed = List.filled(repeats, copy lines).join([])
+  args = if bridges == 1 { "--seed={seed}" } else { "--bridges {bridges} --seed={seed}" }
   with_tool(() => {
-    run = run_command("--seed={seed}", input: typed.map(line => "{line.text}\n").join(""))
+    run = run_command(args, input: typed.map(line => "{line.text}\n").join(""))
     expect run.exit_code == 0 and run.stderr == ""
-    look_on(run.stdout, seed, typed)
-    audit(run.stdout)
+    look_on(run.stdout, seed, bridges, typed)
   })
 }
 
@@ -457,4 +550,20 @@ test "a game shows only what you may know, and its profits follow from what you 
 // Bram bluffs from the first round of bridge 7, and bridge 9002 lasts the longest.
 test "no later screen gives a bluff away, or forgets the coins" with scenarios {
   play_and_check(each(7, 9002), [:buy, :fair, :blank, :high, :sell, :nonsense, :low])
+}
+
+type ShortMatch = Int where 2 <= it <= 4
+
+test "a match shows only what you may know, and its totals follow from what you typed" (
+  seed: i32,
+  bridges: ShortMatch,
+  lines: List<Line>,
+) with scenarios {
+  play_and_check(seed, lines, bridges)
+}
+
+test "every line of a match is accounted for, wherever the input ends" with scenarios {
+  set_time_limit(120s)
+  lines: List<Line> = [:sell_three, :buy_two, :fair, :blank, :sell]
+  play_and_check(7, lines, bridges: 5, repeats: each(4, 8, 12, 16, 300))
 }

@@ -16,6 +16,16 @@ for seed in 1 2 3 4 5 6 7 8 9 10 9002; do
   awk 'length > 80 { print "too wide: " $0; exit 1 }' out
 done
 
+# The longest match, at the highest stakes. Bridge 9002 comes third in the first of these, and the
+# others have the highest and the lowest seed.
+for seed in -1999990998 9223372025854775807 -9223372036854775808; do
+  yes "$(printf 's 3\ns 3\ns 3\n3\n ')" | head -n 9000 | "$PROGRAM" --bridges 12 --seed "$seed" > out
+  [ "$(grep -c 'COLLAPSES!' out)" = 12 ]
+  grep -q '^Match over' out
+  [ "$(grep -e --seed out)" = "$(tail -n 1 out)" ]
+  awk 'length > 80 { print "too wide: " $0; exit 1 }' out
+done
+
 # A huge line that isn't even text is only a mistake.
 { head -c 20000000 /dev/zero | tr '\0' '\377'; echo; moves; } | "$PROGRAM" --seed 7 > noisy
 moves | "$PROGRAM" --seed 7 > out
