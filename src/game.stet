@@ -133,6 +133,11 @@ pub fn deal(seed: Int, limit: Stake = 1) -> Game {
   claim result.news == [] and result.coins == min_load and result.ledger == Ledger.new()
   claim result.limit == limit
 
+  // There are four bettors and four seats, so each has just one.
+  claim every bettor: Bettor {
+    any seat in 0..4 { result.persona_at(seat) == bettor }
+  }
+
   var rng = random.new(seed)
   folded = bridge.fold(edit rng)
   var personas: [Persona; 3] = [:ada, :bram, :cleo]

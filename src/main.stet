@@ -36,6 +36,27 @@ claim before Game.answer(_, _) {
   after Game.answer returned _ { player.ask_answer called }
 }
 
+// Each collapse goes into the one score exactly once, before the standings are shown.
+claim before Score.new(_) { not Score.new called }
+claim before Score.add(_, fall) { last Game.add_coin returned some(latest) and latest == fall }
+
+claim before Score.add(_, _) {
+  after Score.add returned _ { play_bridge called }
+}
+
+claim before screen.standings(_) {
+  after play_bridge returned _ { Score.add called }
+}
+
+// Nobody wins a match that you left.
+claim before screen.match_over(score) {
+  score.played == score.bridges and not has_quit_trading() and not player.ask_to_go_on returned none
+}
+
+spec fn has_quit_trading() -> Bool {
+  player.ask_price returned none or player.ask_answer returned none
+}
+
 fn print_lines(lines: [Text]) {
   for line in lines { Console.print(line) }
 }
@@ -66,8 +87,15 @@ data Ending { collapse: Collapse, has_left: Bool }
 
 // Leaving doesn't undo any trades, so the coins go on until the tickets can be paid.
 fn play_bridge(edit game: Game, score: Score, edit input: io.Reader) -> Ending {
+  claim if succeeds and not result.has_left { not has_quit_trading() }
+  claim if succeeds {
+    result.collapse.profits.size == 4 and result.collapse.profits.sum(profit => profit.units) == 0
+  }
+
   var is_trading = true
   loop {
+    invariant if is_trading { not has_quit_trading() }
+
     if is_trading and not play_round(edit game, score, edit input) {
       is_trading = false
       print_lines(["  Trading is closed. The trades so far still stand.", ""])
@@ -83,12 +111,19 @@ fn play_bridge(edit game: Game, score: Score, edit input: io.Reader) -> Ending {
 }
 
 fn play(edit games: [Game]) {
+  // The bridges are played in order, each just as it was dealt.
+  claim before play_bridge(game, score, _) {
+    score.played < (old games).size and identical(game, (old games)[score.played])
+  }
+
   var input = io.stdin(), score = Score(games.size)
   rules = screen.rules(score)
   Console.print(rules)
-  for edit game in games {
-    if score.played > 0
-        and player.ask_to_go_on(edit input, rules, screen.ask_to_go_on(score)) is none {
+  for at, edit game in games {
+    invariant score.played == at and score.bridges == games.size
+    invariant not has_quit_trading() and not player.ask_to_go_on returned none
+
+    if at > 0 and player.ask_to_go_on(edit input, rules, screen.ask_to_go_on(score)) is none {
       print_lines(["", screen.match_left])
       return
     }
