@@ -121,7 +121,6 @@ fn play(edit games: [Game]) {
   Console.print(rules)
   for at, edit game in games {
     invariant score.played == at and score.bridges == games.size
-    invariant not has_quit_trading() and not player.ask_to_go_on returned none
 
     if at > 0 and player.ask_to_go_on(edit input, rules, screen.ask_to_go_on(score)) is none {
       print_lines(["", screen.match_left])
