@@ -23,45 +23,59 @@ Bram quoted low and keeps selling. What has he seen?
     stet build
     tmp/main              # a new bridge
     tmp/main --seed 7     # the one above, after the lines p, 9, p and s
+    tmp/main --bridges 5  # a match, of up to 12 bridges
 
 | When | Type |
 |-|-|
 | It's your quote | A price, such as `7.5`. Each rival may buy a ticket from you for 0.5 more, or sell you one for 0.5 less. |
-| A rival quotes | `b` to buy, `s` to sell, or `p` or an empty line to pass |
+| A rival quotes | `b` to buy, `s` to sell, or `p` or an empty line to pass. From a match's second bridge, add a number for more tickets, as in `b 2` |
+| Between bridges | An empty line to go on |
 | At any question | `help` for the rules, or `quit` to stop trading and watch the bridge fall |
 
-A game lasts about seven rounds. The estimate on your screen ignores the trading, and the rivals
+A bridge lasts about seven rounds. The estimate on your screen ignores the trading, and the rivals
 don't, so you'll tend to lose to them if you trust it.
 
+In a match, the biggest total wins. An answer is for 1 ticket on the first bridge, up to 2 on the
+second and up to 3 after that. Rivals back a good read too, and take a larger trade as stronger news.
+The standings follow each collapse. If you quit, the match ends there, and nobody wins it.
+
 ## What's proved
-- **The bridge.** Only one game is dealt, and no move changes its pleats. Coins go on one at a time,
-  and no move takes one off. The bridge holds exactly as many as its weakest three pleats in a row,
-  and falls under the next.
+- **The bridge.** All of a match's bridges are dealt before the first quote. They're played in order,
+  each just as it was dealt, and no move changes their pleats. Coins go on one at a time, and no move
+  takes one off. A bridge holds exactly as many as its weakest three pleats in a row, and falls under
+  the next. Which seed deals each bridge is only tested.
 - **The order of play.** A round starts at the left, and each turn passes the quote one seat to the
   right. That every round is played to its end, unless you quit, is only tested.
-- **Trades.** Everyone starts with nothing. Each turn moves just the tickets and points that its
-  answers ask for, at half a point from the quoted price, and nothing else moves any. Your quote or
-  answer is the one that was last read from you, and is used at most once. Only `b` and `buy` mean
-  buy, and only `s` and `sell` mean sell. Reading a line, tidying its case and spaces, and turning it
-  into a price are only tested.
+- **Trades.** Everyone starts each bridge with nothing. Each turn moves just the tickets and points
+  that its answers ask for, at half a point from the quoted price, and nothing else moves any. No
+  answer is for more than 1 ticket on bridge 1, 2 on bridge 2, or 3 after that. Your quote or answer
+  is the one that was last read from you, and is used at most once. Only `b` and `buy` mean buy, and
+  only `s` and `sell` mean sell, each for just the number that follows, or one if none does. Reading
+  a line, tidying its case and spaces, and turning it into a price are only tested.
 - **Profits.** At the collapse, each ticket pays one point for each coin held, and the profits and
   losses add up to exactly zero.
+- **The score.** Totals start at zero. Before the standings are shown, each collapse has added each
+  bettor's profit to that bettor's total, exactly once, and the four totals add up to zero. A match's
+  verdict comes only after its last bridge, and never if you quit. The order and places of the
+  standings, and who is named the winner, are only tested.
 - **What a rival knows.** Each rival is dealt the pleats at its own seat. It hears every quote, every
   answer and every coin that's held, in order, and nothing else. Its estimate is worked out from
   those and its own pleats alone. How far each of them moves the estimate, if at all, is only tested,
   and so is that Bram's choice of bluff owes nothing to the others' pleats.
 - **What a rival does.** It accepts a quote only when its estimate, after hearing that quote, says
-  that the trade pays, and it always gets its trade when that promises more than 0.2. It
-  never quotes a price that its pleats or the coins rule out, or accepts a trade that they show
-  can't gain.
-- **What you see.** Before the collapse, the rounds' screens, the rivals' questions and the lines
-  about answers and coins are the same in any two games that differ only in the others' pleats and
+  that the trade pays, and it always gets its trade when that promises more than 0.2. Within the
+  limit, it takes a second ticket just when that estimate promises more than 1.0 on each, and a third
+  just when it promises more than 2.0. It never quotes a price that its pleats or the coins rule out,
+  or accepts a trade that they show can't gain.
+- **What you see.** Before a bridge's collapse, its heading, the rounds' screens, the rivals'
+  questions and the lines about answers and coins are the same in any two games that have the same
+  score from earlier bridges, and that differ only in the other bettors' pleats and in the rivals'
   private thoughts. The price that the "quoted" row looks up is the last one quoted in public, and
   the hint's estimate comes from your pleats and today's coins. That the words are right, and that
   nothing else is printed, are only tested.
 - **It finishes.** Whatever has been said, an estimate comes out, and is no less than the coins held
   and no more than the bettor's own three pleats could hold. A rival's quote and its answer always
-  finish without a panic, and so do a whole turn and a coin. A game has at most 100 turns, so the
+  finish without a panic, and so do a whole turn and a coin. A bridge has at most 100 turns, so its
   accounts can't overflow.
 
 `stet prove --list-claims` says "no trial run returned" of claims that need an estimate. Its trial
@@ -72,6 +86,8 @@ weaken them, since those calls are proved to finish.
 - That the estimates are right. They match a count of every possible bridge in small cases, and each
   quote and answer is weighed by Bayes' rule. In a game, every rival thinks more of a ticket after a
   purchase than after a sale, and more as the bridge survives.
+- That a larger trade is stronger news. On the first quote, three tickets move every rival
+  further than one on the bridges tried. NOTES.md says when there's no room to move.
 - That a rival in another room, given only its own pleats and the public record, makes the same moves
   as the one in the game, bluffs included. Over 4,000 deals, neither the seating nor the direction of
   Bram's first bluff goes with any pleat or with the breaking load.
@@ -79,9 +95,11 @@ weaken them, since those calls are proved to finish.
 - Playing out each round, reading your lines, and the words that are printed. An onlooker who knows only
   your pleats, your typing and the rivals' public moves accounts for every line before the collapse.
   With the revealed strengths, it then checks the quotes, accounts and winner that the collapse shows.
+  In a match it keeps its own totals, and checks the `match` row, the standings and the verdict.
+  src/transcripts/ has six whole games, which the program has to print exactly.
 
 ## The code
 In src/, `bridge` and `market` have the rules, `belief` makes estimates by Bayes' rule, `rival` acts
-on them, and `game` keeps the order of play. `picture` and `screen` write the lines that `main`
-prints, and `player` reads the replies. src/proofs/ has the lemmas that show why an estimate always
-comes out.
+on them, `game` deals the bridges and keeps the order of play, and `score` keeps a match's totals.
+`picture` and `screen` write the lines that `main` prints, and `player` reads the replies.
+src/proofs/ has the lemmas that show why an estimate always comes out.
