@@ -1,7 +1,7 @@
 # Notes
 
 ## Open questions
-None.
+1. **Who gets the odd tenth when three share the pot?** The ticket asks for equal shares, rounded to the nearest tenth. Unless the ante is 3, 6 or 9, three such shares don't add up to the pot: 1.3 each is 3.9 of 4.0, and 2.7 each is 8.1 of 8.0. That would break rules 4 and 8, which come first. So two get the rounded share, and the third's differs by a tenth, with the larger shares on the left: 1.4, 1.3, 1.3, or 2.7, 2.7, 2.6. That tenth can decide who wins. The other way is to keep the shares equal and have the fourth bettor lose a tenth more or less than their ante.
 
 ## Rules that must always hold
 1. Every bridge of a match, and so its breaking load, is fixed before the first quote. Nothing that anyone quotes or trades changes it.
@@ -13,6 +13,8 @@ None.
 7. Rivals update their estimates from the trades and from the bridge's survival.
 8. Each total in a match is exactly the sum of that bettor's profits so far, and the four totals add up to zero.
 9. My answer trades just the number of tickets that I typed, no answer goes over the bridge's limit, and a rival takes extra tickets only when its own estimate promises that much.
+10. Without `--ante` there's no pot, and none of its lines. With it, the same seed and typing give the same quotes and trades.
+11. When round 1 was finished, nobody gains from the pot if another bettor's opening quote was nearer.
 
 ## Other rules
 ### A bridge
@@ -45,12 +47,22 @@ None.
 - `--bridges N` plays 1 to 12 bridges. With 1, or without the option, it's a lone bridge, with none of a match's lines.
 - Bridge 1 is dealt from the seed, and each later one from a seed 1,000,000,000 higher than the one before. Any other N is a wrong option, and so is a seed whose last bridge would be out of range.
 - Rivals and accounts start afresh on each bridge, and the line about your stake speaks of that bridge alone.
-- The rules and help end with a paragraph about the match, and each bridge has a heading.
+- The rules and help end with a paragraph about the match, ahead of any about the pot, and each bridge has a heading.
 - From bridge 2, each round has a `match` row with the totals from earlier bridges. It comes straight under the names, above `quoted` and `tickets`.
 - After each collapse come the standings, best first. Equal totals share a place (1, 2, 2, 4), in the order You, Ada, Bram, Cleo.
 - Before the next bridge, the game waits for an empty line. Help and quit work there, and any other reply is asked again.
 - After the last standings comes `Match over.` and a verdict on the totals, worded like a bridge's, with tied names in the standings' order.
 - Quitting settles the bridge in play, shows the standings and ends the match. Between bridges, the standings aren't shown a second time. Later bridges aren't played or shown, and nobody wins a match that you left, even on its last bridge.
+
+### The pot
+- `--ante N` takes a whole number from 1 to 9, and anything else is a wrong option. On each bridge that's played, everyone puts N points into a pot.
+- At the collapse, the pot goes to the round 1 quote that's nearest to the coins held, above or below. The quoted price counts, even if it was a bluff.
+- Those who are equally near get equal shares. If the pot doesn't divide into equal tenths, the odd tenths go one each to the leftmost of them (question 1).
+- If you leave before all four quotes of round 1 have been answered, everyone gets their ante back. Leaving later doesn't affect the pot.
+- The collapse has a `pot` row between `cash` and `profit`, with each bettor's share less their ante. It counts in their profit, and so in the verdict and in a match's totals.
+- The line before a bridge's verdict says who took the pot, with names in seat order, or that the antes go back.
+- The rules and help end with two lines about the pot, and the last line has `--ante N` just before `--seed`.
+- The line about your stake leaves the pot out, and rivals pay it no attention.
 
 ### Output
 - Every line of a game fits in 80 columns.
