@@ -4,6 +4,7 @@ import random
 import ./belief { News }
 import ./bridge { Bridge, Load, Seat, Span, min_load }
 import ./market { Answer, Ledger, Points, Price, Quote, Stake, Turn, is_recorded, max_stake }
+import ./pot { Ante, Pot }
 import ./rival { Persona, Rival, backs_estimate, estimate_from, pays, takes_clear_gain }
 
 // A rival, or none for you.
@@ -20,8 +21,10 @@ pub type Game {
   bridge: Bridge,
   rivals: [Rival?; 4],  // by seat, with none at yours
   diary: List<Entry> = [],
+  openings: List<Price> = [],  // of round 1, as each is answered
   pub readonly your_seat: Seat,
   pub readonly limit: Stake,  // the most tickets in one answer
+  pub readonly ante: Ante?,
   pub readonly coins: Load,
   pub readonly ledger: Ledger,
   pub readonly stage: Stage,
@@ -124,12 +127,13 @@ pub data Collapse {
   bridge: Bridge,
   held: Load,
   seating: [Bettor; 4],
-  profits: List<Points>,
+  pot: Pot? = none,
+  profits: List<Points>,  // from the tickets and the pot
   diary: List<Entry>,
 }
 
 // Folds a bridge and seats the bettors. The same seed always deals the same game.
-pub fn deal(seed: Int, limit: Stake = 1) -> Game {
+pub fn deal(seed: Int, limit: Stake = 1, ante: Ante? = none) -> Game {
   claim result.news == [] and result.coins == min_load and result.ledger == Ledger.new()
   claim result.limit == limit
 
@@ -142,7 +146,14 @@ pub fn deal(seed: Int, limit: Stake = 1) -> Game {
   folded = bridge.fold(edit rng)
   var personas: [Persona; 3] = [:ada, :bram, :cleo]
   rng.shuffle(edit personas)
-  Game(folded, your_seat: rng.below(4), personas: personas, bluff_seed: rng.next(), limit: limit)
+  Game(
+    folded,
+    your_seat: rng.below(4),
+    personas: personas,
+    bluff_seed: rng.next(),
+    limit: limit,
+    ante: ante,
+  )
 }
 
 const seed_step = 1_000_000_000
@@ -151,7 +162,7 @@ const seed_step = 1_000_000_000
 pub fn max_seed(bridges: BridgeCount) -> Int { Int.max_value() - seed_step * (bridges - 1) }
 
 // Deals all of a match's bridges at once, in the order of play.
-pub fn deal_match(seed: Int, bridges: BridgeCount) -> List<Game> {
+pub fn deal_match(seed: Int, bridges: BridgeCount, ante: Ante? = none) -> List<Game> {
   require seed <= max_seed(bridges)
   claim result.size == bridges
 
@@ -160,7 +171,10 @@ pub fn deal_match(seed: Int, bridges: BridgeCount) -> List<Game> {
     game.limit == min(at + 1, 3) and game.news == [] and game.ledger == Ledger.new()
   }
 
-  List.filled_by(bridges, at => deal(seed + seed_step * at, limit: min(at + 1, max_stake)))
+  List.filled_by(
+    bridges,
+    at => deal(seed + seed_step * at, limit: min(at + 1, max_stake), ante: ante),
+  )
 }
 
 // The rivals sit in the order of `personas`.
@@ -170,6 +184,7 @@ pub fn Game.new(
   personas: [Persona; 3],
   bluff_seed: u64,
   limit: Stake = 1,
+  ante: Ante? = none,
 ) -> Game {
   claim never panics
   claim terminates
@@ -186,7 +201,16 @@ pub fn Game.new(
   }
 
   stage = turn_of(0, rivals)
-  Game { bridge: folded, rivals, your_seat, limit, coins: min_load, ledger: Ledger.new(), stage }
+  Game {
+    bridge: folded,
+    rivals,
+    your_seat,
+    limit,
+    ante,
+    coins: min_load,
+    ledger: Ledger.new(),
+    stage,
+  }
 }
 
 // In each round, everyone quotes once, from left to right.
@@ -253,6 +277,7 @@ fn Game.trade(edit self, quote: Quote, your_answer: Answer) -> Turn {
   }
 
   @diary.push(Entry { quote, estimate: @rivals[quote.quoter]?.estimate() })
+  if @coins == min_load { @openings.push(quote.price) }
   tell_quote(edit @rivals, quote)
   turn = collect_answers(@rivals, quote, your_answer, @limit)
   @ledger.record(turn)
@@ -342,16 +367,26 @@ pub fn Game.add_coin(edit self) -> Collapse? {
     collapse.bridge == @bridge
       and collapse.held == @bridge.breaking_load()
       and (every seat in 0..4 { collapse.seating[seat] == @persona_at(seat) })
-      and collapse.profits == @ledger.profits(collapse.held)
+      and collapse.profits.size == 4
+      and (every seat, traded in @ledger.profits(collapse.held) {
+        collapse.profits[seat].units == traded.units + (collapse.pot?.gains[seat].units else 0)
+      })
       and collapse.profits.sum(profit => profit.units) == 0
   }
 
   if @coins == @bridge.breaking_load() {
+    settled = @ante.map(ante => pot.settle(ante, @openings, @coins))
+    var profits = @ledger.profits(@coins)
+    if settled is some(paid) {
+      for seat, gain in paid.gains { profits[seat] += gain }
+    }
+
     return Collapse {
       bridge: @bridge,
       held: @coins,
       seating: [@persona_at(0), @persona_at(1), @persona_at(2), @persona_at(3)],
-      profits: @ledger.profits(@coins),
+      pot: settled,
+      profits,
       diary: @diary,
     }
   }

@@ -51,6 +51,37 @@ test "everyone quotes once for each coin, and the trades settle at the breaking 
   expect collapse.profits == ledger.profits(collapse.held)
 }
 
+test "an ante changes no quote or trade, and adds the pot on round 1's prices to the profits" (
+  seed: Int,
+  limit: Stake,
+  ante: Ante,
+  moves: [Move; 5],
+) {
+  (plain_rounds, plain) = play(deal(seed, limit), moves)
+  (rounds, collapse) = play(deal(seed, limit, ante), moves)
+  expect rounds == plain_rounds and collapse.diary == plain.diary and plain.pot is none
+
+  paid = pot.settle(ante, rounds[0].map(turn => turn.quote.price), collapse.held)
+  expect collapse.pot == paid
+  expect collapse.profits == List.filled_by(4, seat => plain.profits[seat] + paid.gains[seat])
+}
+
+test "the antes go back just when you leave before the fourth quote is answered" {
+  turns = each(0..=4)
+  var game = Game(Bridge { pleats: [each(1, 2); 12] }, each(0..4), seating, 1, ante: 5)
+  for _ in 0..turns {
+    _ = if game.stage is :your_quote { game.quote(6) } else { game.answer(:pass) }
+  }
+
+  loop {
+    collapse = game.add_coin() else continue
+    paid = collapse.pot else panic("there was an ante")
+    expect paid.is_taker.has(true) == (turns == 4)
+    expect turns == 4 or collapse.profits == game.ledger.profits(collapse.held)
+    return
+  }
+}
+
 // The rival is made here, since a copy of the game's would know whatever the game had let slip.
 test "a rival in another room, with only its pleats and the public record, acts the same" (
   folded: Bridge,

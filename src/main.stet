@@ -17,7 +17,7 @@ data Options {
 Options is cli.Cli { bridges as "--bridges N", seed as "--seed N" }
 
 // Every bridge is dealt before play starts, so none can be swapped for a new one.
-claim before game.deal_match(_, _) { not game.deal_match called and not play_round called }
+claim before game.deal_match(_, _, _) { not game.deal_match called and not play_round called }
 claim never uses Game.new except [game.deal_match]
 
 // Your quote or your answer is the one that was last read from you.
