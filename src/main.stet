@@ -1,20 +1,24 @@
-// paper-bridge [--bridges N] [--seed N]
+// paper-bridge [--bridges N] [--ante N] [--seed N]
 //
 // Plays one bridge or a match of several, reading the player's moves from standard input.
 import cli
 import io
 import ./game { BridgeCount, Collapse, Game }
 import ./player
+import ./pot { Ante }
 import ./score { Score }
 import ./screen
 
 // Coins on a Paper Bridge: trade with three rivals on when a pleated bridge will collapse.
 data Options {
   bridges: BridgeCount = 1,  // play a match, for rising stakes
+  ante: Ante?,               // put N points each in a pot for the best opening quote
   seed: Int?,                // play the bridge with this number, instead of a new one
 } where (seed else 0) <= game.max_seed(bridges), "--seed is too high for that many bridges"
 
-Options is cli.Cli { bridges as "--bridges N", seed as "--seed N" }
+Options is cli.Cli {
+  bridges as "--bridges N", ante as "--ante N", seed as "--seed N"
+}
 
 // Every bridge is dealt before play starts, so none can be swapped for a new one.
 claim before game.deal_match(_, _, _) { not game.deal_match called and not play_round called }
@@ -63,7 +67,7 @@ fn print_lines(lines: [Text]) {
 
 // Returns false if the player left before the end of the round.
 fn play_round(edit game: Game, score: Score, edit input: io.Reader) -> Bool {
-  rules = screen.rules(score)
+  rules = screen.rules(score, game.ante)
   print_lines(screen.round(game, score))
   loop {
     turn = match game.stage {
@@ -110,14 +114,14 @@ fn play_bridge(edit game: Game, score: Score, edit input: io.Reader) -> Ending {
   }
 }
 
-fn play(edit games: [Game]) {
+fn play(edit games: [Game], ante: Ante?) {
   // The bridges are played in order, each just as it was dealt.
   claim before play_bridge(game, score, _) {
     score.played < (old games).size and identical(game, (old games)[score.played])
   }
 
   var input = io.stdin(), score = Score(games.size)
-  rules = screen.rules(score)
+  rules = screen.rules(score, ante)
   Console.print(rules)
   for at, edit game in games {
     invariant score.played == at and score.bridges == games.size
@@ -145,12 +149,13 @@ fn play(edit games: [Game]) {
 fn main() -> u8 {
   options = cli.read<Options>("paper-bridge") catch e { return cli.report(e) }
   seed = options.seed else Random.below(1_000_000_000)
-  var dealt = game.deal_match(seed, options.bridges)
-  play(edit dealt) catch e { return io.report(2, "paper-bridge: {e}") }
+  var dealt = game.deal_match(seed, options.bridges, options.ante)
+  play(edit dealt, options.ante) catch e { return io.report(2, "paper-bridge: {e}") }
+  ante = if options.ante is some(amount) { "--ante {amount} " } else { "" }
   if options.bridges == 1 {
-    Console.print("To play this bridge again, add --seed {seed}")
+    Console.print("To play this bridge again, add {ante}--seed {seed}")
   } else {
-    Console.print("To play this match again, add --bridges {options.bridges} --seed {seed}")
+    Console.print("To play this match again, add --bridges {options.bridges} {ante}--seed {seed}")
   }
 
   0

@@ -18,13 +18,19 @@ fn play_seven(input: Str) -> Text {
 const transcripts = embed "transcripts/"
 
 // The owner gave the exact output of each of these, which is in the transcript of the same name.
-table Example          | args: Str                   | input: Str {
-  lone_bridge          | "--bridges 1 --seed 7"      | "b 2\np\n9\np\ns 1\nquit\n"
-  help_and_quit        | "--bridges 12 --seed 7"     | "help\np\n9\np\ns\nquit\n"
-  quit_between_bridges | "--bridges 3 --seed 227900" | "s\ns\ns\n4.7\nb\nquit\n"
-  won_on_totals        | "--bridges 2 --seed 260410" | "b\nb\nb\n3.9\n\np\ns\np\n5.2\n"
-  over_the_limit       | "--bridges 2 --seed 227011" | "p\np\np\n6.2\n\np\n9.6\np\nb 3\nb 0\np 2\nS2\n"
-  three_tickets        | "--bridges 4 --seed 225150" | "8.9\np\np\np\n5.5\np\np\np\n\np\np\n8.4\nsell 2\n\nbuy 3\n"
+table Example          | args: Str                          | input: Str {
+  lone_bridge          | "--bridges 1 --seed 7"             | "b 2\np\n9\np\ns 1\nquit\n"
+  help_and_quit        | "--bridges 12 --seed 7"            | "help\np\n9\np\ns\nquit\n"
+  quit_between_bridges | "--bridges 3 --seed 227900"        | "s\ns\ns\n4.7\nb\nquit\n"
+  won_on_totals        | "--bridges 2 --seed 260410"        | "b\nb\nb\n3.9\n\np\ns\np\n5.2\n"
+  over_the_limit       | "--bridges 2 --seed 227011"        | "p\np\np\n6.2\n\np\n9.6\np\nb 3\nb 0\np 2\nS2\n"
+  three_tickets        | "--bridges 4 --seed 225150"        | "8.9\np\np\np\n5.5\np\np\np\n\np\np\n8.4\nsell 2\n\nbuy 3\n"
+  pot_to_a_bluff       | "--ante 1 --seed 134"              | "p\nb 1\nb 1\n7.2\ns 1\nb 1\nb 1\n5.9\n"
+  pot_to_you           | "--ante 5 --seed 172"              | "4.0\ns 1\ns 1\ns 1\n4.0\np\ns 1\ns 1\n"
+  pot_for_two          | "--ante 2 --seed 191"              | "p\np\np\n4.2\nquit\n"
+  pot_for_four         | "--ante 9 --seed 159"              | "help\np\n6.7\np\np\n"
+  antes_back           | "--ante 3 --seed 22"               | "4\ns\np\nquit\n"
+  pots_in_a_match      | "--bridges 2 --ante 4 --seed 1132" | "p\ns 1\nb 1\n5.8\n\n9.6\np\np\nb 2\n6.2\nb 1\ns 1\nb 1\n"
 }
 
 test "the words and the layout are just as the owner gave them" with scenarios {
@@ -69,6 +75,15 @@ test "a match has 1 to 12 bridges" with scenarios {
   })
 }
 
+test "an ante is a whole number from 1 to 9" with scenarios {
+  with_tool(() => {
+    for ante in [" 0", " 10", "=-1", " 2.5", " 1.0", " some", "=", ""] {
+      run = run_command("--ante{ante}")
+      expect run.exit_code == 2 and run.stdout == "" and run.stderr.contains("--ante")
+    }
+  })
+}
+
 test "a seed is refused just when its last bridge would be out of range" with scenarios {
   with_tool(() => {
     run = run_command("--bridges 2 --seed 9223372035854775808")
@@ -98,10 +113,17 @@ test "between bridges, help and quit work, and only an empty line goes on" with 
   with_tool(() => {
     question = "Press Enter for bridge 2, or type quit."
     expect after_first_bridge("help\n")
-      .contains("{question}\n\n{screen.rules(Score(3))}\n\n{question}")
+      .contains("{question}\n\n{screen.rules(Score(3), none)}\n\n{question}")
     expect after_first_bridge("Q\n\n") == after_first_bridge("")
     expect not after_first_bridge("p\n8\n").contains("*** Bridge 2")
     expect after_first_bridge(" \r\n").contains("*** Bridge 2")
+  })
+}
+
+test "help between bridges ends with the pot too" with scenarios {
+  with_tool(() => {
+    output = run_command("--bridges 3 --ante 2 --seed 227900", input: "s\ns\ns\n4.7\nhelp\n").stdout
+    expect output.contains("{screen.rules(Score(3), 2)}\n\nPress Enter for bridge 2")
   })
 }
 
@@ -513,7 +535,7 @@ fn look_on(output: Str, seed: Int, bridges: Int, typed: [Line]) {
   var onlooker = Onlooker { printed: Deque(), typed: Deque() }
   for line in output.lines() { onlooker.printed.push_back(line) }
   for line in typed { onlooker.typed.push_back(line) }
-  onlooker.see_text(screen.rules(Score(bridges)))
+  onlooker.see_text(screen.rules(Score(bridges), none))
   if bridges == 1 {
     _ = onlooker.see_bridge(output, seed, limit: 1)
     onlooker.see(["To play this bridge again, add --seed {seed}"])

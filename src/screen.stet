@@ -4,6 +4,7 @@ import ./bridge { Seat, min_load }
 import ./game { Bettor, Collapse, Entry, Game, looks_the_same }
 import ./market { Points, Price, Quote, Turn, points }
 import ./picture
+import ./pot { Ante, Pot }
 import ./score { Score }
 
 const bridge_rules = """
@@ -27,14 +28,25 @@ const bridge_rules = """
   Type help to see this again, or quit to stop trading and watch it fall.
   """
 
-pub fn rules(score: Score) -> Text {
-  if not score.is_match() { return bridge_rules }
-  """
-    {bridge_rules}
+pub fn rules(score: Score, ante: Ante?) -> Text {
+  var paragraphs: List<Text> = [bridge_rules]
+  if score.is_match() { paragraphs.push(match_rules(score)) }
+  if ante is some(amount) { paragraphs.push(pot_rules(amount)) }
+  paragraphs.join("\n\n")
+}
 
+fn match_rules(score: Score) -> Text {
+  """
     This is a match of {score.bridges} bridges, and the biggest total wins. An answer may be for
     up to 2 tickets on the second bridge, and up to 3 after that: type b 2 or s 3.
     If you quit, the match ends there, and nobody wins it.
+    """
+}
+
+fn pot_rules(ante: Ante) -> Text {
+  """
+    On each bridge, everyone puts {points(ante)} into a pot. It goes to the round 1 quote
+    that's nearest to the coins finally held, and isn't counted until the collapse.
     """
 }
 
@@ -132,6 +144,10 @@ pub fn collapse(game: Game, fall: Collapse) -> List<Text> {
   lines.push(picture.rule_row())
   lines.push(tickets_row(game))
   lines.push(picture.seat_row("cash", seat => signed(game.ledger.accounts[seat].cash)))
+  if fall.pot is some(paid) {
+    lines.push(picture.seat_row("pot", seat => signed(paid.gains[seat])))
+  }
+
   lines.push(picture.seat_row("profit", seat => signed(fall.profits[seat])))
   lines.push("")
   if fall.diary.any(is_bluff) {
@@ -139,7 +155,19 @@ pub fn collapse(game: Game, fall: Collapse) -> List<Text> {
   }
 
   lines.push("It held {fall.held} coins, so each ticket pays {fall.held} points.")
+  if fall.pot is some(paid) { lines.push(pot_takers(fall.seating, paid)) }
   lines + [verdict(fall.seating, fall.profits)]
+}
+
+fn pot_takers(seating: [Bettor; 4], paid: Pot) -> Text {
+  var takers = List<Bettor>()
+  for seat, bettor in seating {
+    if paid.is_taker[seat] { takers.push(bettor) }
+  }
+
+  if takers.is_empty() { return "Round 1 wasn't finished, so the antes go back." }
+  verb = if takers.size > 1 { "share" } else if takers[0] is none { "take" } else { "takes" }
+  "{takers.map(title).join(" and ")} {verb} the pot of {paid.size}."
 }
 
 fn is_bluff(entry: Entry) -> Bool { entry.estimate is some(truth) and truth != entry.quote.price }
