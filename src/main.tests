@@ -208,7 +208,7 @@ fn revealed_pleats(output: Str) -> List<Points> {
 }
 
 // Settles a game from its printed words alone, as a suspicious player would.
-fn audit(output: Str) {
+fn audit(output: Str, has_pot: Bool) {
   pleats = revealed_pleats(output)
   expect pleats.size == 12
   held = List.filled_by(10, at => pleats[at..at + 3].sum()).min() else panic("no stretches")
@@ -230,6 +230,13 @@ fn audit(output: Str) {
       gain = if verb.starts_with("buy") { held - number(price) } else { number(price) - held }
       profits.get_or_insert(who, 0) += gain * count
       profits.get_or_insert(quoter, 0) -= gain * count
+    }
+  }
+
+  if has_pot {
+    gains = cells(ending(output), "pot")
+    for seat, who in cells(ending(output), "") {
+      profits.get_or_insert(who, 0) += number(gains[seat])
     }
   }
 
@@ -257,6 +264,7 @@ table Line   | text: Str | answer: Answer? | price: Price? {
 type Onlooker {
   printed: Deque<Text>,
   typed: Deque<Line>,
+  ante: Ante?,
   totals: Map<Text, Points> = Map(),  // by name, and empty until the first collapse
 
   // The rest start afresh on each bridge.
@@ -436,6 +444,29 @@ fn Onlooker.see_verdict(edit self, profits: [Points], prefix: Str = "") {
   expect rest == if yours == best { "+{best}!" } else { "+{best}. You end on {signed(yours)}." }
 }
 
+// Returns each seat's share less its ante, and the line that says who took the pot.
+fn Onlooker.settle_pot(self, ante: Ante, held: Load) -> ([Points; 4], Text) {
+  if @quotes.size < 4 {
+    return ([0; 4], "Round 1 wasn't finished, so the antes go back.")
+  }
+
+  // Looks further and further from the coins held, until it meets a quote.
+  var takers = List<Int>(), reach: Points = 0
+  while takers.is_empty() {
+    truth = market.points(held)
+    takers = [0, 1, 2, 3].filter(seat => truth - reach <= @quotes[seat] <= truth + reach)
+    reach += 0.1
+  }
+
+  // The pot is dealt out like cards, a tenth at a time, from the left.
+  var gains = [market.points(-ante); 4]
+  for tenth in 0..40 * ante { gains[takers[tenth % takers.size]] += 0.1 }
+
+  names = takers.map(seat => @names[seat]).join(" and ")
+  verb = if takers.size > 1 { "share" } else if names == "You" { "take" } else { "takes" }
+  (gains, "{names} {verb} the pot of {4 * ante}.0.")
+}
+
 fn Onlooker.see_collapse(edit self, revealed: Bridge, held: Load) {
   @see(["Coin {held + 1} goes on... and the bridge COLLAPSES!", ""])
   @see(picture.fallen(revealed))
@@ -447,16 +478,23 @@ fn Onlooker.see_collapse(edit self, revealed: Bridge, held: Load) {
     if @see_past_quotes(round, prices) { has_bluff = true }
   }
 
-  profits = List.filled_by(4, seat => @cash[seat] + market.points(held * @tickets[seat]))
+  var profits = List.filled_by(4, seat => @cash[seat] + market.points(held * @tickets[seat]))
   @see([picture.rule_row()])
   @see_tickets()
   @see([picture.seat_row("cash", seat => signed(@cash[seat]))])
+  settled = @ante.map(ante => @settle_pot(ante, held))
+  if settled is some((gains, _)) {
+    @see([picture.seat_row("pot", seat => signed(gains[seat]))])
+    for seat, gain in gains { profits[seat] += gain }
+  }
+
   @see([picture.seat_row("profit", seat => signed(profits[seat])), ""])
   if has_bluff {
     @see(["After each bluff, in brackets, is what the rival really thought."])
   }
 
   @see(["It held {held} coins, so each ticket pays {held} points."])
+  if settled is some((_, line)) { @see([line]) }
   @see_verdict(profits)
   for seat, name in @names { @totals.get_or_insert(name, 0) += profits[seat] }
 }
@@ -471,6 +509,7 @@ fn Onlooker.see_bridge(edit self, output: Str, seed: Int, limit: Stake) -> Bool 
   self = Onlooker {
     printed: @printed,
     typed: @typed,
+    ante: @ante,
     totals: @totals,
     names,
     you,
@@ -489,7 +528,7 @@ fn Onlooker.see_bridge(edit self, output: Str, seed: Int, limit: Stake) -> Bool 
     @see(["Coin {coins + 1} goes on... and the bridge holds."])
   }
 
-  audit(output)
+  audit(output, has_pot: @ante is not none)
   is_trading
 }
 
@@ -530,15 +569,17 @@ fn Onlooker.see_match(edit self, output: Str, seed: Int, bridges: Int) -> Bool {
   true
 }
 
+fn ante_option(ante: Ante?) -> Text { ante.map(amount => "--ante {amount} ") else "" }
+
 // Accounts for every line of a game or a match.
-fn look_on(output: Str, seed: Int, bridges: Int, typed: [Line]) {
-  var onlooker = Onlooker { printed: Deque(), typed: Deque() }
+fn look_on(output: Str, seed: Int, bridges: Int, ante: Ante?, typed: [Line]) {
+  var onlooker = Onlooker { printed: Deque(), typed: Deque(), ante }
   for line in output.lines() { onlooker.printed.push_back(line) }
   for line in typed { onlooker.typed.push_back(line) }
-  onlooker.see_text(screen.rules(Score(bridges), none))
+  onlooker.see_text(screen.rules(Score(bridges), ante))
   if bridges == 1 {
     _ = onlooker.see_bridge(output, seed, limit: 1)
-    onlooker.see(["To play this bridge again, add --seed {seed}"])
+    onlooker.see(["To play this bridge again, add {ante_option(ante)}--seed {seed}"])
   } else {
     if onlooker.see_match(output, seed, bridges) {
       onlooker.see_verdict(onlooker.names.map(name => onlooker.total(name)), "Match over. ")
@@ -546,19 +587,27 @@ fn look_on(output: Str, seed: Int, bridges: Int, typed: [Line]) {
       onlooker.see(["You left the match, so nobody wins it."])
     }
 
-    onlooker.see(["To play this match again, add --bridges {bridges} --seed {seed}"])
+    onlooker.see([
+      "To play this match again, add --bridges {bridges} {ante_option(ante)}--seed {seed}",
+    ])
   }
 
   expect onlooker.printed.is_empty()
 }
 
-fn play_and_check(seed: Int, lines: [Line], bridges: Int = 1, repeats: Int = 30) {
+fn play_and_check(
+  seed: Int,
+  lines: [Line],
+  bridges: Int = 1,
+  repeats: Int = 30,
+  ante: Ante? = none,
+) {
   typed = List.filled(repeats, copy lines).join([])
   args = if bridges == 1 { "--seed={seed}" } else { "--bridges {bridges} --seed={seed}" }
   with_tool(() => {
-    run = run_command(args, input: typed.map(line => "{line.text}\n").join(""))
+    run = run_command(ante_option(ante) + args, input: typed.map(line => "{line.text}\n").join(""))
     expect run.exit_code == 0 and run.stderr == ""
-    look_on(run.stdout, seed, bridges, typed)
+    look_on(run.stdout, seed, bridges, ante, typed)
   })
 }
 
@@ -588,4 +637,34 @@ test "every line of a match is accounted for, wherever the input ends" with scen
   set_time_limit(120s)
   lines: List<Line> = [:sell_three, :buy_two, :fair, :blank, :sell]
   play_and_check(7, lines, bridges: 5, repeats: each(4, 8, 12, 16, 300))
+}
+
+test "each bridge's pot follows from its opening quotes, and counts in the profits and totals" (
+  seed: i32,
+  bridges: ShortMatch,
+  ante: Ante,
+  lines: List<Line>,
+) with scenarios {
+  play_and_check(seed, lines, bridges - 1, ante: ante)
+}
+
+// On bridge 7, a rival has the last quote, and on bridge 652 you do.
+test "the pot is accounted for, wherever the input ends in or just after round 1" with scenarios {
+  play_and_check(each(7, 652), [:fair, :blank], repeats: each(0..6), ante: 4)
+}
+
+// Bridge 652 holds 9 coins. Bram opens at 8.4 as a bluff, and Cleo at 9.6.
+test "three share a pot that doesn't divide, and the profits still add up to zero" with scenarios {
+  with_tool(() => {
+    for (ante, row) in [(1, "-1.0 +0.4 +0.3 +0.3"), (2, "-2.0 +0.7 +0.7 +0.6")] {
+      output = run_command("--ante {ante} --seed 652", input: "p\np\np\n8.4\n").stdout
+      expect cells(ending(output), "pot").join(" ") == row
+      expect output.contains("\nBram and Cleo and You share the pot of {4 * ante}.0.\n")
+      audit(output, has_pot: true)
+    }
+  })
+}
+
+test "the totals of a match add up to zero after three have shared a pot" with scenarios {
+  play_and_check(652, [:fair, :blank], bridges: 3, repeats: 200, ante: each(1, 2))
 }

@@ -26,6 +26,18 @@ for seed in -1999990998 9223372025854775807 -9223372036854775808; do
   awk 'length > 80 { print "too wide: " $0; exit 1 }' out
 done
 
+# The same matches with the largest pot. Its rules, its rows and the results are all that change.
+for seed in -1999990998 9223372025854775807 -9223372036854775808; do
+  for ante in '' --ante=9; do
+    yes "$(printf 's 3\ns 3\ns 3\n3\n ')" | head -n 9000 | "$PROGRAM" --bridges 12 $ante --seed "$seed" > out
+    sed -n '/^\*\*\* Bridge 1 /,$p' out | grep -Ev '^(pot|profit|match|To play|  [1-4]\.) | the pot of | with \+' > "play$ante"
+  done
+  cmp play play--ante=9
+  [ "$(grep -c ' the pot of 36.0.$' out)" = 12 ]
+  grep '^profit' out | tr -d '.' | awk -F'|' '$2 + $3 + $4 + $5 != 0 { exit 1 }'
+  awk 'length > 80 { print "too wide: " $0; exit 1 }' out
+done
+
 # A huge line that isn't even text is only a mistake.
 { head -c 20000000 /dev/zero | tr '\0' '\377'; echo; moves; } | "$PROGRAM" --seed 7 > noisy
 moves | "$PROGRAM" --seed 7 > out
