@@ -4,7 +4,7 @@ import random
 import ./belief { News }
 import ./bridge { Bridge, Load, Seat, Span, min_load }
 import ./market { Answer, Ledger, Points, Price, Quote, Stake, Turn, is_recorded, max_stake }
-import ./pot { Ante, Pot }
+import ./pot { Ante, Pot, is_paid }
 import ./rival { Persona, Rival, backs_estimate, estimate_from, pays, takes_clear_gain }
 
 // A rival, or none for you.
@@ -32,7 +32,9 @@ pub type Game {
 }
   // The pleats, and so the breaking load, are fixed before trading starts.
   claim every method { @bridge == old @bridge }
-  claim every method { @your_seat == old @your_seat and @limit == old @limit }
+  claim every method {
+    @your_seat == old @your_seat and @limit == old @limit and @ante == old @ante
+  }
 
   // Tickets and points only move in a turn.
   claim every pub method except [quote, answer] { @ledger == old @ledger }
@@ -64,6 +66,12 @@ pub type Game {
   // The diary's last quote for a seat is the last one that everybody heard from it.
   claim every seat in 0..4 { last_in(@diary, seat) == last_quoted(@news, seat) }
 
+  // The pot is settled on the prices that everybody heard before the first coin went on. Each seat
+  // has its own, and a quote that's still open isn't among them.
+  claim @openings == opening_prices(@news) and @openings.size <= 4
+  claim has_held_a_coin(@news) == (@coins > min_load)
+  claim if @coins == min_load { @openings.size == @turns_this_round() }
+
   // A round has at most four turns, so the accounts stay far too small to overflow.
   claim @diary.size <= 4 * (@coins - min_load) + @turns_this_round()
   claim @ledger.is_within(@diary.size)
@@ -89,11 +97,23 @@ pub spec fn last_quoted(news: [News], seat: Int) -> Price? {
   last_quoted(news[..news.size - 1], seat)
 }
 
+pub spec fn opening_prices(news: [News]) -> [Price] {
+  latest = news.last() else return []
+  earlier = news[..news.size - 1]
+  if latest is :quoted(quote) and not has_held_a_coin(earlier) {
+    opening_prices(earlier) + [quote.price]
+  } else {
+    opening_prices(earlier)
+  }
+}
+
+spec fn has_held_a_coin(news: [News]) -> Bool { news.any(item => item is :held(_)) }
+
 spec fn last_in(diary: [Entry], seat: Int) -> Price? {
   diary.last_where(entry => entry.quote.quoter == seat)?.quote.price
 }
 
-// Says that two games differ only in what you aren't meant to know.
+// Says that two games differ only in what you aren't meant to know, or in their antes.
 pub spec fn looks_the_same(a: Game, b: Game) -> Bool {
   a.your_seat == b.your_seat
     and a.bridge.span(a.your_seat) == b.bridge.span(b.your_seat)
@@ -135,7 +155,7 @@ pub data Collapse {
 // Folds a bridge and seats the bettors. The same seed always deals the same game.
 pub fn deal(seed: Int, limit: Stake = 1, ante: Ante? = none) -> Game {
   claim result.news == [] and result.coins == min_load and result.ledger == Ledger.new()
-  claim result.limit == limit
+  claim result.limit == limit and result.ante == ante
 
   // There are four bettors and four seats, so each has just one.
   claim every bettor: Bettor {
@@ -171,6 +191,8 @@ pub fn deal_match(seed: Int, bridges: BridgeCount, ante: Ante? = none) -> List<G
     game.limit == min(at + 1, 3) and game.news == [] and game.ledger == Ledger.new()
   }
 
+  claim every game in result { game.ante == ante }
+
   List.filled_by(
     bridges,
     at => deal(seed + seed_step * at, limit: min(at + 1, max_stake), ante: ante),
@@ -189,7 +211,7 @@ pub fn Game.new(
   claim never panics
   claim terminates
   claim result.bridge == folded and result.coins == min_load and result.ledger == Ledger.new()
-  claim result.turns_this_round() == 0 and result.limit == limit
+  claim result.turns_this_round() == 0 and result.limit == limit and result.ante == ante
 
   // So no rival has heard anything yet.
   claim result.news == []
@@ -372,6 +394,15 @@ pub fn Game.add_coin(edit self) -> Collapse? {
         collapse.profits[seat].units == traded.units + (collapse.pot?.gains[seat].units else 0)
       })
       and collapse.profits.sum(profit => profit.units) == 0
+  }
+
+  // There's a pot just when there's an ante, and it's settled on the coins that were held.
+  claim if result is some(collapse) {
+    if @ante is some(ante) {
+      collapse.pot is some(paid) and is_paid(paid, ante, opening_prices(@news), collapse.held)
+    } else {
+      collapse.pot is none
+    }
   }
 
   if @coins == @bridge.breaking_load() {

@@ -1,7 +1,9 @@
 // The side pot, which goes to the opening quote that came nearest.
 import arrays
-import ./bridge { Load }
+import ./bridge { Load, Seat }
 import ./market { Points, Price, points }
+
+const seats: [Seat; 4] = [0, 1, 2, 3]
 
 // The points that each bettor puts in.
 pub type Ante = Int where 1 <= it <= 9
@@ -13,17 +15,54 @@ pub data Pot {
   gains: [Points; 4],   // each share, less the ante
 }
 
+spec fn tenths_off(price: Price, held: Load) -> Int { (price.units - 10 * held).abs() }
+
+// Says that the pot went to just the nearest quotes, in shares that are equal to within a tenth.
+pub spec fn is_paid(pot: Pot, ante: Ante, openings: [Price], held: Load) -> Bool {
+  if openings.size < 4 {
+    return every seat in 0..4 { not pot.is_taker[seat] and pot.gains[seat] == 0 }
+  }
+
+  takers = pot.is_taker.count(takes => takes)
+  every seat in 0..4 {
+    share = pot.gains[seat].units + 10 * ante
+    is_nearest = every other in 0..4 {
+      tenths_off(openings[seat], held) <= tenths_off(openings[other], held)
+    }
+
+    pot.is_taker[seat] == is_nearest
+      and if is_nearest { (share * takers - 40 * ante).abs() < takers } else { share == 0 }
+  }
+}
+
 // `openings` has the prices of round 1 that were answered, from left to right.
 pub fn settle(ante: Ante, openings: [Price], held: Load) -> Pot {
+  proved require openings.size <= 4
+  claim never panics
+  claim terminates
+  claim result.size.units == 40 * ante and is_paid(result, ante, openings, held)
+
+  // The pot neither makes points nor loses them, and costs nobody more than their ante.
+  claim result.gains.sum(gain => gain.units) == 0
+  claim every gain in result.gains { -10 * ante <= gain.units <= 30 * ante }
+
+  // Nobody gains from it if another bettor's opening quote was nearer.
+  claim every seat, price in openings {
+    if result.gains[seat] > 0 {
+      every other in openings { (price - points(held)).abs() <= (other - points(held)).abs() }
+    }
+  }
+
   size = points(4 * ante)
   if openings.size < 4 { return Pot { size, is_taker: [false; 4], gains: [0; 4] } }
 
   misses = openings.map(price => (price - points(held)).abs())
-  is_taker = arrays.map([0, 1, 2, 3], seat => misses.all(miss => misses[seat] <= miss))
+  least = misses.min() else panic("there are four quotes")
+  is_taker = arrays.map(seats, seat => misses[seat] == least)
 
   // Rounding each of three shares would make or lose a tenth, and profits have to add up to zero.
   // This gives the odd tenths to the leftmost takers instead.
   shares = size.split_by_weights(is_taker.map(takes => if takes { 1 } else { 0 }))
     else panic("some quote is nearest")
-  Pot { size, is_taker, gains: arrays.map([0, 1, 2, 3], seat => shares[seat] - points(ante)) }
+  Pot { size, is_taker, gains: arrays.map(seats, seat => shares[seat] - points(ante)) }
 }

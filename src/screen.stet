@@ -51,7 +51,7 @@ fn pot_rules(ante: Ante) -> Text {
 }
 
 // Until the collapse, the words don't depend on a hidden pleat, or on what a rival really thinks.
-// That main prints nothing else is only tested.
+// Nor do they depend on the ante. That main prints nothing else is only tested.
 pub proof fn keeps_secrets(a: Game, b: Game, score: Score, quote: Quote, turn: Turn) {
   require looks_the_same(a, b)
 
