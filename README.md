@@ -24,6 +24,7 @@ Bram quoted low and keeps selling. What has he seen?
     tmp/main              # a new bridge
     tmp/main --seed 7     # the one above, after the lines p, 9, p and s
     tmp/main --bridges 5  # a match, of up to 12 bridges
+    tmp/main --ante 2     # with a pot for the best opening quote
 
 | When | Type |
 |-|-|
@@ -39,6 +40,11 @@ In a match, the biggest total wins. An answer is for 1 ticket on the first bridg
 second and up to 3 after that. Rivals back a good read too, and take a larger trade as stronger news.
 The standings follow each collapse. If you quit, the match ends there, and nobody wins it.
 
+With `--ante N`, from 1 to 9, everyone puts N points into a pot on each bridge. At the collapse it
+goes to the round 1 quote that's nearest to the coins held, and counts in the profits. Those who are
+equally near share it, and when three can't share it equally, the larger shares, by a tenth, go to
+the leftmost. If you quit before round 1 is finished, the antes go back.
+
 ## What's proved
 - **The bridge.** All of a match's bridges are dealt before the first quote. They're played in order,
   each just as it was dealt, and no move changes their pleats. Coins go on one at a time, and no move
@@ -47,13 +53,20 @@ The standings follow each collapse. If you quit, the match ends there, and nobod
 - **The order of play.** A round starts at the left, and each turn passes the quote one seat to the
   right. That every round is played to its end, unless you quit, is only tested.
 - **Trades.** Everyone starts each bridge with nothing. Each turn moves just the tickets and points
-  that its answers ask for, at half a point from the quoted price, and nothing else moves any. No
-  answer is for more than 1 ticket on bridge 1, 2 on bridge 2, or 3 after that. Your quote or answer
-  is the one that was last read from you, and is used at most once. Only `b` and `buy` mean buy, and
-  only `s` and `sell` mean sell, each for just the number that follows, or one if none does. Reading
-  a line, tidying its case and spaces, and turning it into a price are only tested.
-- **Profits.** At the collapse, each ticket pays one point for each coin held, and the profits and
-  losses add up to exactly zero.
+  that its answers ask for, at half a point from the quoted price, and nothing else moves any before
+  the collapse. No answer is for more than 1 ticket on bridge 1, 2 on bridge 2, or 3 after that. Your
+  quote or answer is the one that was last read from you, and is used at most once. Only `b` and
+  `buy` mean buy, and only `s` and `sell` mean sell, each for just the number that follows, or one if
+  none does. Reading a line, tidying its case and spaces, and turning it into a price are only tested.
+- **Profits.** At the collapse, each ticket pays one point for each coin held. A profit is what
+  the bettor's trades made, plus their gain or loss on any pot, and the profits and losses add up to
+  exactly zero.
+- **The pot.** A bridge has a pot just when it was dealt with an ante. It goes to just those whose
+  round 1 price, as quoted in public, was nearest to the coins held, so nobody gains from it if
+  another's was nearer. Their shares add up to the pot, and are equal wherever that's possible, or
+  else within a tenth. Everyone else loses just their ante. If fewer than four quotes of round 1 were
+  answered, nobody gains or loses. The rounds' screens don't depend on the ante. Reading `--ante`,
+  and who gets an odd tenth, are only tested.
 - **The score.** Totals start at zero. Before the standings are shown, each collapse has added each
   bettor's profit to that bettor's total, exactly once, and the four totals add up to zero. A match's
   verdict comes only after its last bridge, and never if you quit. The order and places of the
@@ -91,15 +104,16 @@ weaken them, since those calls are proved to finish.
 - That a rival in another room, given only its own pleats and the public record, makes the same moves
   as the one in the game, bluffs included. Over 4,000 deals, neither the seating nor the direction of
   Bram's first bluff goes with any pleat or with the breaking load.
+- That the same seed and typing give the same quotes and trades, with or without an ante.
 - That Ada, Bram and Cleo differ as the game says they do.
 - Playing out each round, reading your lines, and the words that are printed. An onlooker who knows only
   your pleats, your typing and the rivals' public moves accounts for every line before the collapse.
-  With the revealed strengths, it then checks the quotes, accounts and winner that the collapse shows.
-  In a match it keeps its own totals, and checks the `match` row, the standings and the verdict.
-  src/transcripts/ has six whole games, which the program has to print exactly.
+  With the revealed strengths, it then checks the quotes, accounts, pot and winner that the collapse
+  shows. In a match it keeps its own totals, and checks the `match` row, the standings and the
+  verdict. src/transcripts/ has twelve whole games, which the program has to print exactly.
 
 ## The code
 In src/, `bridge` and `market` have the rules, `belief` makes estimates by Bayes' rule, `rival` acts
-on them, `game` deals the bridges and keeps the order of play, and `score` keeps a match's totals.
-`picture` and `screen` write the lines that `main` prints, and `player` reads the replies.
-src/proofs/ has the lemmas that show why an estimate always comes out.
+on them, `game` deals the bridges and keeps the order of play, `pot` settles the side pot, and
+`score` keeps a match's totals. `picture` and `screen` write the lines that `main` prints, and
+`player` reads the replies. src/proofs/ has the lemmas that show why an estimate always comes out.
