@@ -1,9 +1,6 @@
 // The side pot, which goes to the opening quote that came nearest.
-import arrays
-import ./bridge { Load, Seat }
+import ./bridge { Load }
 import ./market { Points, Price, points }
-
-const seats: [Seat; 4] = [0, 1, 2, 3]
 
 // The points that each bettor puts in.
 pub type Ante = Int where 1 <= it <= 9
@@ -53,16 +50,18 @@ pub fn settle(ante: Ante, openings: [Price], held: Load) -> Pot {
     }
   }
 
-  size = points(4 * ante)
-  if openings.size < 4 { return Pot { size, is_taker: [false; 4], gains: [0; 4] } }
+  var pot = Pot { size: points(4 * ante), is_taker: [false; 4], gains: [0; 4] }
+  if openings.size < 4 { return pot }
 
   misses = openings.map(price => (price - points(held)).abs())
   least = misses.min() else panic("there are four quotes")
-  is_taker = arrays.map(seats, seat => misses[seat] == least)
+  for seat in 0..4 { pot.is_taker[seat] = misses[seat] == least }
 
   // Rounding each of three shares would make or lose a tenth, and profits have to add up to zero.
   // This gives the odd tenths to the leftmost takers instead.
-  shares = size.split_by_weights(is_taker.map(takes => if takes { 1 } else { 0 }))
+  shares = pot.size.split_by_weights(pot.is_taker.map(takes => if takes { 1 } else { 0 }))
     else panic("some quote is nearest")
-  Pot { size, is_taker, gains: arrays.map(seats, seat => shares[seat] - points(ante)) }
+  prove shares[0].units + shares[1].units + shares[2].units + shares[3].units == 40 * ante
+  for seat in 0..4 { pot.gains[seat] = shares[seat] - points(ante) }
+  pot
 }

@@ -1,5 +1,3 @@
-import arrays
-
 test "the nearest quote takes the pot, from above or below" {
   expect settle(1, [9.9, 5.9, 6.1, 7.2], 4)
     == Pot { size: 4, is_taker: [false, true, false, false], gains: [-1, 3, -1, -1] }
@@ -28,10 +26,10 @@ test "the antes go back unless all four quotes were answered" {
 test "every kind of tie, at every ante, pays out just the pot, in rounded shares but for one" {
   for ante in 1..=9 {
     for near in 1..16 {
-      is_near = arrays.map([1, 2, 4, 8], bit => (near & bit) != 0)
+      is_near = [1, 2, 4, 8].map(bit => (near & bit) != 0)
       openings: List<Price> = is_near.map(is_close => if is_close { 5.5 } else { 6.6 })
       pot = settle(ante, openings, 6)
-      expect pot.is_taker == is_near and pot.gains.sum() == 0
+      expect pot.is_taker[..] == is_near and pot.gains.sum() == 0
 
       takers = is_near.count(is_close => is_close)
       rounded = points(4 * ante).div(takers, :half_up)
