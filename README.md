@@ -46,50 +46,50 @@ equally near share it, and when three can't share it equally, the larger shares,
 the leftmost. If you quit before round 1 is finished, the antes go back.
 
 ## What's proved
+These rules are proved of the game itself. Reading the options and your lines, and the words and
+tables that are printed, are only tested, except where a rule says more.
+
 - **The bridge.** All of a match's bridges are dealt before the first quote. They're played in order,
-  each just as it was dealt, and no move changes their pleats. Coins go on one at a time, and no move
-  takes one off. A bridge holds exactly as many as its weakest three pleats in a row, and falls under
-  the next. Which seed deals each bridge is only tested.
+  and no move changes their pleats. Coins go on one at a time, and never come off. A bridge holds
+  exactly as many as its weakest three pleats in a row, and falls under the next. Which seed deals
+  each bridge is only tested.
 - **The order of play.** A round starts at the left, and each turn passes the quote one seat to the
   right. That every round is played to its end, unless you quit, is only tested.
-- **Trades.** Everyone starts each bridge with nothing. Each turn moves just the tickets and points
-  that its answers ask for, at half a point from the quoted price, and nothing else moves any before
-  the collapse. No answer is for more than 1 ticket on bridge 1, 2 on bridge 2, or 3 after that. Your
-  quote or answer is the one that was last read from you, and is used at most once. Only `b` and
-  `buy` mean buy, and only `s` and `sell` mean sell, each for just the number that follows, or one if
-  none does. Reading a line, tidying its case and spaces, and turning it into a price are only tested.
+- **Trades.** Everyone starts each bridge with nothing. Until the collapse, tickets and points move
+  only as the answers ask, at half a point from the quoted price. No answer is for more than 1 ticket
+  on bridge 1, 2 on bridge 2, or 3 after that. Your move is the last reply that was read from you, and
+  no reply is used twice. Only `b` and `buy` mean buy, and only `s` and `sell` mean sell. Each trades
+  the number of tickets that follows it, or one if none does.
 - **Profits.** At the collapse, each ticket pays one point for each coin held. A profit is what
   the bettor's trades made, plus their gain or loss on any pot, and the profits and losses add up to
   exactly zero.
-- **The pot.** A bridge has a pot just when it was dealt with an ante. It goes to just those whose
-  round 1 price, as quoted in public, was nearest to the coins held, so nobody gains from it if
-  another's was nearer. Their shares add up to the pot, and are equal wherever that's possible, or
-  else within a tenth. Everyone else loses just their ante. If fewer than four quotes of round 1 were
-  answered, nobody gains or loses. The rounds' screens don't depend on the ante. Reading `--ante`,
-  and who gets an odd tenth, are only tested.
+- **The pot.** There's a pot if there's an ante, and not otherwise. It goes to those whose round 1
+  quote, bluff or not, was nearest to the coins held, and everyone else loses just their ante. The
+  shares add up to the pot, and are equal if they can be, or else within a tenth. If fewer than four
+  quotes of round 1 were answered, nobody gains or loses. A round's screen leaves out the pot that's
+  being played for, though a match's totals include earlier pots. That an ante changes no quote or
+  trade, and who gets an odd tenth, are only tested.
 - **The score.** Totals start at zero. Before the standings are shown, each collapse has added each
   bettor's profit to that bettor's total, exactly once, and the four totals add up to zero. A match's
   verdict comes only after its last bridge, and never if you quit. The order and places of the
-  standings, and who is named the winner, are only tested.
+  standings, and who is named the winner of a bridge or a match, are only tested.
 - **What a rival knows.** Each rival is dealt the pleats at its own seat. It hears every quote, every
   answer and every coin that's held, in order, and nothing else. Its estimate is worked out from
-  those and its own pleats alone. How far each of them moves the estimate, if at all, is only tested,
-  and so is that Bram's choice of bluff owes nothing to the others' pleats.
+  those and its own pleats alone. How far that news moves the estimate, if at all, is only tested.
 - **What a rival does.** It accepts a quote only when its estimate, after hearing that quote, says
-  that the trade pays, and it always gets its trade when that promises more than 0.2. Within the
-  limit, it takes a second ticket just when that estimate promises more than 1.0 on each, and a third
-  just when it promises more than 2.0. It never quotes a price that its pleats or the coins rule out,
-  or accepts a trade that they show can't gain.
-- **What you see.** Before a bridge's collapse, its heading, the rounds' screens, the rivals'
-  questions and the lines about answers and coins are the same in any two games that have the same
-  score from earlier bridges, and that differ only in the other bettors' pleats and in the rivals'
-  private thoughts. The price that the "quoted" row looks up is the last one quoted in public, and
-  the hint's estimate comes from your pleats and today's coins. That the words are right, and that
-  nothing else is printed, are only tested.
-- **It finishes.** Whatever has been said, an estimate comes out, and is no less than the coins held
-  and no more than the bettor's own three pleats could hold. A rival's quote and its answer always
-  finish without a panic, and so do a whole turn and a coin. A bridge has at most 100 turns, so its
-  accounts can't overflow.
+  that the trade pays. It always trades if it expects to gain more than 0.2 a ticket. As far as the
+  limit allows, it takes 2 tickets only if it expects more than 1.0 on each, and 3 only if more than
+  2.0, and then it always does. It never quotes a price that its pleats or the coins rule out, or
+  accepts a trade that they show can't gain. The rest of how it picks its price is only tested: that
+  Ada and Cleo quote their estimates, and that Bram's bluff owes nothing to the others' pleats.
+- **What you see.** Until a bridge falls, its heading, its rounds' screens and the lines about quotes,
+  answers and coins tell you nothing of the others' pleats or estimates, beyond what their public
+  moves do. The prices for the `quoted` row are the last ones quoted in public, and the hint's
+  estimate comes from your pleats and the coins alone. That nothing else is printed is only tested.
+- **Every move finishes.** Whatever has been said, an estimate comes out. It's no less than the coins
+  held, and no more than the bettor's own three pleats could hold. A rival's quote, its answer, a whole
+  turn and adding a coin all finish without a crash. A bridge has at most 100 turns, so its accounts
+  can't overflow.
 
 `stet prove --list-claims` says "no trial run returned" of claims that need an estimate. Its trial
 runs have a limit on their steps, and an estimate takes some 160,000 passes of a loop. That doesn't
