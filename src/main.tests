@@ -17,6 +17,12 @@ fn play_seven(input: Str) -> Text {
 
 const transcripts = embed "transcripts/"
 
+fn transcript(name: Str) -> Text {
+  found = transcripts.first_where(((file, _)) => file == "{name}.txt")
+    else panic("a transcript is missing")
+  found.1.utf8_lossy()
+}
+
 // The owner gave the exact output of each of these, which is in the transcript of the same name.
 table Example          | args: Str                          | input: Str {
   lone_bridge          | "--bridges 1 --seed 7"             | "b 2\np\n9\np\ns 1\nquit\n"
@@ -35,13 +41,59 @@ table Example          | args: Str                          | input: Str {
 
 test "the words and the layout are just as the owner gave them" with scenarios {
   example = each(Example.all)
-  transcript = transcripts.first_where(((name, _)) => name == "{example.name}.txt")
-    else panic("a transcript is missing")
   with_tool(() => {
     run = run_command(example.args, input: example.input)
     expect run.exit_code == 0 and run.stderr == ""
-    expect run.stdout == transcript.1.utf8_lossy()
+    expect run.stdout == transcript(example.name)
   })
+}
+
+// These matches are long, so each transcript starts at the question that gets the large trade.
+fn expect_ending(args: Str, input: Str, name: Str) {
+  with_tool(() => {
+    run = run_command(args, input: input)
+    expected = transcript(name)
+    expect run.exit_code == 0 and run.stderr == ""
+    expect run.stdout.last_bytes(expected.size) == expected
+  })
+}
+
+test "buying 3 doesn't make Ada think less of a ticket than buying 1" with scenarios {
+  input = "10\np\np\np\n".repeat(8)
+    + "\np\n10\np\np\n\n"
+    + "p\n10\np\np\n".repeat(7)
+    + "b 3\n10\np\nquit\n"
+  expect_ending("--bridges 3 --seed 2487", input, "end_after_buying_3")
+}
+
+test "selling 3 doesn't make Ada think more of a ticket than selling 1" with scenarios {
+  input = "p\np\n9\np\n".repeat(4)
+    + "\n"
+    + "9\np\np\np\n".repeat(5)
+    + "\n"
+    + "9\np\np\np\n".repeat(7)
+    + "9\np\ns 3\np\n9\np\nquit\n"
+  expect_ending("--bridges 3 --seed 1016", input, "end_after_selling_3")
+}
+
+test "estimates of 9.9 and 9.8 count as 1 bought, for the rest of the bridge" with scenarios {
+  input = "p\n9\np\np\n\n" + "p\np\np\n9\n".repeat(4) + "p\np\nb 2\n9\np\np\np\n9\np\np\np\nquit\n"
+  expect_ending("--bridges 2 --seed 546", input, "end_with_2_read_as_1")
+}
+
+test "estimates of 9.5, 9.5 and 9.4 count as 2 bought" with scenarios {
+  input = "p\np\n9\np\n".repeat(2)
+    + "\n"
+    + "p\np\n9\np\n".repeat(13)
+    + "\n"
+    + "9\np\np\np\n".repeat(6)
+    + "9\np\nb 3\np\n9\np\np\np\n9\np\nquit\n"
+  expect_ending("--bridges 3 --seed 5419", input, "end_with_3_read_as_2")
+}
+
+test "estimates of 10.0 and 10.0 count as 2 bought" with scenarios {
+  input = "p\n9\np\np\n\n" + "p\np\np\n9\n".repeat(4) + "p\nb 2\np\n9\np\np\np\n9\np\np\nquit\n"
+  expect_ending("--bridges 2 --seed 546", input, "end_with_2_read_as_2")
 }
 
 test "a seed repeats its game, and a new game says what its seed was" with scenarios {
