@@ -281,6 +281,24 @@ pub fn Game.answer(edit self, answer: Answer) -> Turn {
   @trade(quote, answer)
 }
 
+// Just after the answers to a quote, no rival's estimate is lower than if you'd bought fewer
+// tickets, or higher than if you'd sold fewer. This plays both answers and compares them.
+pub fn larger_trade_is_no_weaker(game: Game, seat: Seat, answer: Answer, fewer: Stake) -> Bool {
+  require game.stage is :your_answer(_), seat != game.your_seat
+  require fewer < answer.tickets() <= game.limit
+  claim result
+
+  var larger = game, smaller = game
+  _ = larger.answer(answer)
+  _ = smaller.answer(if answer is :buy(_) { :buy(fewer) } else { :sell(fewer) })
+  (some(one), some(other)) = (larger.rivals[seat], smaller.rivals[seat]) else return false
+  if answer is :buy(_) {
+    one.estimate() >= other.estimate()
+  } else {
+    one.estimate() <= other.estimate()
+  }
+}
+
 fn Game.trade(edit self, quote: Quote, your_answer: Answer) -> Turn {
   proved require quote.quoter == @turns_this_round(), your_answer.tickets() <= @limit
   require quote.quoter != @your_seat or your_answer == :pass
