@@ -15,6 +15,8 @@
 9. My answer trades just the number of tickets that I typed, no answer goes over the bridge's limit, and a rival takes extra tickets only when its own estimate promises that much.
 10. Without `--ante` there's no pot, and none of its lines. With it, the same seed and typing give the same quotes and trades.
 11. When round 1 was finished, nobody gains from the pot if another bettor's opening quote was nearer.
+12. Just after the answers to a quote, no rival's estimate is lower than if I'd bought fewer tickets, or higher than if I'd sold fewer, down to one.
+13. A rival's estimate comes from its own pleats and what's public, and nothing else.
 
 ## Other rules
 ### A bridge
@@ -40,7 +42,8 @@
 - An answer is for at most 1 ticket on a lone bridge or bridge 1, 2 on bridge 2, and 3 after that.
 - A number of tickets is one digit after `b`, `buy`, `s` or `sell`, with or without spaces between. No number means one. Zero, a number over the limit, a number after a pass, and forms such as `02` and `+2` aren't understood.
 - A rival that trades takes 2 tickets if its estimate promises more than 1.0 on each, and 3 if more than 2.0, up to the limit.
-- Rivals read a pass or a single ticket the same way whatever the limit. They count each further ticket as the same news again, so where there's room to move, a larger trade moves their estimates further. There's no room once a trade tells them nothing new, as when the price is a plain bargain or the trader's view is already known. Their estimates then stay put, or very rarely go a tenth the other way.
+- Rivals read a pass or a single ticket the same way whatever the limit. They count each further ticket as the same news again, and take each other's trades for the number that was traded.
+- When you trade several tickets, each rival compares the rounded estimates that it would have just after all the answers, for your number and each smaller one down to 1. It takes your answer as the number that gives the highest if you bought, or the lowest if you sold, and as the largest of equally good numbers. It keeps to that reading for the rest of the bridge. The trade is still shown and settled for the number that you typed.
 - A trade of several tickets shows its number.
 
 ### A match

@@ -37,8 +37,12 @@ A bridge lasts about seven rounds. The estimate on your screen ignores the tradi
 don't, so you'll tend to lose to them if you trust it.
 
 In a match, the biggest total wins. An answer is for 1 ticket on the first bridge, up to 2 on the
-second and up to 3 after that. Rivals back a good read too, and take a larger trade as stronger news.
-The standings follow each collapse. If you quit, the match ends there, and nobody wins it.
+second and up to 3 after that. Rivals back a good read too. The standings follow each collapse. If you
+quit, the match ends there, and nobody wins it.
+
+Rivals usually take your larger trade as stronger news, and never as weaker. That promise is only
+about the size of your trade, just after you make it. A single ticket can still be read the other
+way, and so can a rival's larger trade.
 
 With `--ante N`, from 1 to 9, everyone puts N points into a pot on each bridge. At the collapse it
 goes to the round 1 quote that's nearest to the coins held, and counts in the profits. Those who are
@@ -76,6 +80,10 @@ tables that are printed, are only tested, except where a rule says more.
 - **What a rival knows.** Each rival is dealt the pleats at its own seat. It hears every quote, every
   answer and every coin that's held, in order, and nothing else. Its estimate is worked out from
   those and its own pleats alone. How far that news moves the estimate, if at all, is only tested.
+- **The size of your trade.** Just after the answers to a quote, no rival's estimate is lower than if
+  you'd bought fewer tickets, or higher than if you'd sold fewer, down to one. Each rival takes your
+  answer as the number, up to yours, that moves its estimate furthest your way. That it takes the
+  largest of equally good numbers is only tested.
 - **What a rival does.** It accepts a quote only when its estimate, after hearing that quote, says
   that the trade pays. It always trades if it expects to gain more than 0.2 a ticket. As far as the
   limit allows, it takes 2 tickets only if it expects more than 1.0 on each, and 3 only if more than
@@ -99,8 +107,8 @@ weaken them, since those calls are proved to finish.
 - That the estimates are right. They match a count of every possible bridge in small cases, and each
   quote and answer is weighed by Bayes' rule. In a game, every rival thinks more of a ticket after a
   purchase than after a sale, and more as the bridge survives.
-- That a larger trade is stronger news. On the first quote, three tickets move every rival
-  further than one on the bridges tried. NOTES.md says when there's no room to move.
+- That a larger trade can be stronger news, and not just as strong. On the first quote, three tickets
+  move every rival further than one on the bridges tried.
 - That a rival in another room, given only its own pleats and the public record, makes the same moves
   as the one in the game, bluffs included. Over 4,000 deals, neither the seating nor the direction of
   Bram's first bluff goes with any pleat or with the breaking load.
@@ -110,10 +118,12 @@ weaken them, since those calls are proved to finish.
   your pleats, your typing and the rivals' public moves accounts for every line before the collapse.
   With the revealed strengths, it then checks the quotes, accounts, pot and winner that the collapse
   shows. In a match it keeps its own totals, and checks the `match` row, the standings and the
-  verdict. src/transcripts/ has twelve whole games, which the program has to print exactly.
+  verdict. src/transcripts/ has twelve whole games and the ends of five long matches, which the
+  program has to print exactly.
 
 ## The code
 In src/, `bridge` and `market` have the rules, `belief` makes estimates by Bayes' rule, `rival` acts
 on them, `game` deals the bridges and keeps the order of play, `pot` settles the side pot, and
 `score` keeps a match's totals. `picture` and `screen` write the lines that `main` prints, and
-`player` reads the replies. src/proofs/ has the lemmas that show why an estimate always comes out.
+`player` reads the replies. src/proofs/ has the lemmas that show why an estimate always comes out,
+and why your larger trade is never weaker news.

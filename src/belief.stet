@@ -1,8 +1,8 @@
 // What someone believes about the bridge from what everybody can see.
 //
-// A belief holds no secrets. It gives a chance to each span that each seat might have inspected,
-// and a bettor's own pleats only come in when they ask it for an estimate.
-part proofs/belief
+// A belief gives a chance to each span that each seat might have inspected. A bettor's own pleats
+// only come in when they ask it for an estimate, or how to read a trade of several tickets.
+part proofs/belief, proofs/reading
 
 import ./bridge { Load, Seat, Span, max_load, max_strength, min_load, min_strength }
 import ./market { Answer, Points, Price, Quote, Stake, Turn }
@@ -87,26 +87,94 @@ pub fn Belief.hear_answers(edit self, turn: Turn, doubt: Doubt) {
   }
 }
 
-// Something that every bettor sees happen.
-pub type News = quoted(Quote) | answered(Turn) | held(Load)
+// Someone who follows the news, and the pleats that they inspected.
+pub data Listener { seat: Seat, span: Span, doubt: Doubt }
 
-// The belief of someone who has taken in this news, in order, and nothing else.
-pub spec fn formed_by(news: [News], doubt: Doubt) -> Belief? {
-  latest = news.last() else return Belief.new()
-  earlier = try formed_by(news[..news.size - 1], doubt)
-  if earlier.after(latest, doubt) returns some(later) { return later }
-  none
+// Returns the turn as the listener takes it. By Bayes' rule alone, your larger trade can be weaker
+// news, since the spans that make you keenest needn't be the best ones beside the listener's own.
+// So your answer counts as the number of tickets, up to yours, that moves the estimate furthest
+// your way. Of equally good numbers, it counts as the largest.
+pub fn Belief.reading_of(self, turn: Turn, your_seat: Seat, listener: Listener) -> Turn {
+  require listener.span.sum() >= @coins
+  claim never panics
+  claim terminates
+  claim is_cut_from(result, turn, your_seat)
+  claim every stake in 1..=turn.answers[your_seat].tickets() {
+    is_no_weaker(
+      turn.answers[your_seat],
+      @estimate_after(result, listener),
+      @estimate_after(turn.with_stake(your_seat, stake), listener),
+    )
+  }
+
+  yours = turn.answers[your_seat]
+  if yours.tickets() <= 1 { return turn }
+
+  var reading = turn, best = @estimate_after(turn, listener)
+  for stake in reverse 1..yours.tickets() {
+    invariant is_cut_from(reading, turn, your_seat) and best == @estimate_after(reading, listener)
+    invariant every tried in stake..=yours.tickets() {
+      is_no_weaker(yours, best, @estimate_after(turn.with_stake(your_seat, tried), listener))
+    }
+
+    smaller = turn.with_stake(your_seat, stake)
+    estimate = @estimate_after(smaller, listener)
+    is_better = if yours is :buy(_) { estimate > best } else { estimate < best }
+    if is_better {
+      reading = smaller
+      best = estimate
+    }
+  }
+
+  reading
 }
 
-// The result is optional only so that a proof needn't show that memory never runs out.
-fn Belief.after(self, news: News, doubt: Doubt) -> Belief? {
+// Says that a reading is the turn itself, or differs only in that you traded fewer tickets.
+spec fn is_cut_from(reading: Turn, turn: Turn, your_seat: Seat) -> Bool {
+  taken = reading.answers[your_seat].tickets()
+  reading == turn
+    or (1 <= taken < turn.answers[your_seat].tickets()
+      and reading == turn.with_stake(your_seat, taken))
+}
+
+// Says that one estimate is at least as far as another in the direction of this trade.
+pub spec fn is_no_weaker(trade: Answer, estimate: Price, other: Price) -> Bool {
+  if trade is :buy(_) { estimate >= other } else { estimate <= other }
+}
+
+fn Belief.estimate_after(self, turn: Turn, listener: Listener) -> Price {
+  require listener.span.sum() >= @coins
   claim never panics
   claim terminates
 
   var belief = self
+  belief.hear_answers(turn, listener.doubt)
+  belief.estimate(listener.seat, listener.span)
+}
+
+// Something that every bettor sees happen.
+pub type News = quoted(Quote) | answered(Turn, your_seat: Seat) | held(Load)
+
+// The belief of someone who has taken in this news, in order, and nothing else.
+pub spec fn formed_by(news: [News], listener: Listener) -> Belief? {
+  latest = news.last() else return Belief.new()
+  earlier = try formed_by(news[..news.size - 1], listener)
+  if earlier.after(latest, listener) returns some(later) { return later }
+  none
+}
+
+// Returns none if the listener's own pleats couldn't have held the coins.
+fn Belief.after(self, news: News, listener: Listener) -> Belief? {
+  claim never panics
+  claim terminates
+
+  if listener.span.sum() < @coins { return none }
+  var belief = self
   match news {
-    :quoted(quote) => belief.hear_quote(quote, doubt)
-    :answered(turn) => belief.hear_answers(turn, doubt)
+    :quoted(quote) => belief.hear_quote(quote, listener.doubt)
+    :answered(turn, your_seat) => {
+      belief.hear_answers(@reading_of(turn, your_seat, listener), listener.doubt)
+    }
     :held(coins) => belief.see_bridge_hold(coins)
   }
 

@@ -5,7 +5,9 @@ import ./belief { News }
 import ./bridge { Bridge, Load, Seat, Span, min_load }
 import ./market { Answer, Ledger, Points, Price, Quote, Stake, Turn, is_recorded, max_stake }
 import ./pot { Ante, Pot, is_paid }
-import ./rival { Persona, Rival, backs_estimate, estimate_from, pays, takes_clear_gain }
+import ./rival {
+  Persona, Rival, backs_estimate, estimate_from, keeps_margin, pays, takes_clear_gain,
+}
 
 // A rival, or none for you.
 pub type Bettor = Persona?
@@ -34,6 +36,11 @@ pub type Game {
   claim every method { @bridge == old @bridge }
   claim every method {
     @your_seat == old @your_seat and @limit == old @limit and @ante == old @ante
+  }
+
+  // Nobody changes seats.
+  claim every method {
+    every seat in 0..4 { @rivals[seat]?.persona == (old @rivals)[seat]?.persona }
   }
 
   // Tickets and points only move in a turn.
@@ -124,11 +131,13 @@ pub spec fn looks_the_same(a: Game, b: Game) -> Bool {
     and every seat in 0..4 { a.rivals[seat]?.persona == b.rivals[seat]?.persona }
 }
 
-spec fn news_of(turn: Turn) -> [News] { [News.quoted(turn.quote), News.answered(turn)] }
+spec fn news_of(turn: Turn, your_seat: Seat) -> [News] {
+  [News.quoted(turn.quote), News.answered(turn, your_seat)]
+}
 
 // Says that no rival traded unless its own estimate, once it had heard the quote, said that it
-// pays, that none was left out of a trade that clearly did, and that each took as many tickets as
-// that estimate calls for.
+// pays, that none was left out of a trade that clearly did or that beat its margin, and that each
+// took as many tickets as that estimate calls for.
 spec fn pays_rivals(rivals: [Rival?; 4], turn: Turn, limit: Stake) -> Bool {
   every seat, at_seat in rivals {
     if at_seat is some(rival) {
@@ -137,6 +146,7 @@ spec fn pays_rivals(rivals: [Rival?; 4], turn: Turn, limit: Stake) -> Bool {
         and pays(turn.answers[seat], turn.quote, estimate)
         and (seat == turn.quote.quoter
           or (takes_clear_gain(turn.answers[seat], turn.quote, estimate)
+            and keeps_margin(turn.answers[seat], turn.quote, estimate, rival.persona)
             and backs_estimate(turn.answers[seat], turn.quote, estimate, limit)))
     }
   }
@@ -259,7 +269,7 @@ pub fn Game.quote(edit self, price: Price) -> Turn {
   claim is_recorded(old @ledger, @ledger, result)
   claim pays_rivals(old @rivals, result, @limit)
   claim every given in result.answers { given.tickets() <= @limit }
-  claim @news == old @news + news_of(result)
+  claim @news == old @news + news_of(result, @your_seat)
   claim @turns_this_round() == old @turns_this_round() + 1
 
   @trade(Quote { quoter: @your_seat, price }, your_answer: :pass)
@@ -274,7 +284,7 @@ pub fn Game.answer(edit self, answer: Answer) -> Turn {
   claim is_recorded(old @ledger, @ledger, result)
   claim pays_rivals(old @rivals, result, @limit)
   claim every given in result.answers { given.tickets() <= @limit }
-  claim @news == old @news + news_of(result)
+  claim @news == old @news + news_of(result, @your_seat)
   claim @turns_this_round() == old @turns_this_round() + 1
 
   :your_answer(quote) = @stage else panic("the caller checked the stage")
@@ -289,9 +299,20 @@ pub fn larger_trade_is_no_weaker(game: Game, seat: Seat, answer: Answer, fewer: 
   claim result
 
   var larger = game, smaller = game
-  _ = larger.answer(answer)
+  turn = larger.answer(answer)
   _ = smaller.answer(if answer is :buy(_) { :buy(fewer) } else { :sell(fewer) })
   (some(one), some(other)) = (larger.rivals[seat], smaller.rivals[seat]) else return false
+
+  // The rivals answer the same in both games, so the news differs only in your number of tickets.
+  spec earlier = game.news + [News.quoted(turn.quote)]
+  prove smaller.news
+    == earlier + [News.answered(turn.with_stake(game.your_seat, fewer), game.your_seat)]
+  proof {
+    if belief.formed_by(earlier, one.listener()) is some(formed) {
+      belief.readings_keep_order(formed, one.listener(), turn, game.your_seat, fewer)
+    }
+  }
+
   if answer is :buy(_) {
     one.estimate() >= other.estimate()
   } else {
@@ -308,7 +329,7 @@ fn Game.trade(edit self, quote: Quote, your_answer: Answer) -> Turn {
   claim is_recorded(old @ledger, @ledger, result)
   claim pays_rivals(old @rivals, result, @limit)
   claim every given in result.answers { given.tickets() <= @limit }
-  claim @news == old @news + news_of(result)
+  claim @news == old @news + news_of(result, @your_seat)
   claim @turns_this_round() == old @turns_this_round() + 1
 
   // The answers go into the accounts as they were given.
@@ -322,8 +343,8 @@ fn Game.trade(edit self, quote: Quote, your_answer: Answer) -> Turn {
   turn = collect_answers(@rivals, quote, your_answer, @limit)
   @ledger.record(turn)
   proof market.grows_slowly(old @ledger, @ledger, turn, old @diary.size)
-  tell_answers(edit @rivals, turn)
-  @news = proof_only(@news + news_of(turn))
+  tell_answers(edit @rivals, turn, @your_seat)
+  @news = proof_only(@news + news_of(turn, @your_seat))
   @stage = if quote.quoter < 3 { turn_of(quote.quoter + 1, @rivals) } else { :round_over }
   turn
 }
@@ -353,13 +374,13 @@ fn tell_quote(edit rivals: [Rival?; 4], quote: Quote) {
   }
 }
 
-fn tell_answers(edit rivals: [Rival?; 4], turn: Turn) {
+fn tell_answers(edit rivals: [Rival?; 4], turn: Turn, your_seat: Seat) {
   claim never panics
   claim terminates
-  claim have_heard(old rivals, rivals, :answered(turn))
+  claim have_heard(old rivals, rivals, :answered(turn, your_seat))
 
   for edit at_seat in rivals {
-    if edit at_seat is some(rival) { rival.hear_answers(turn) }
+    if edit at_seat is some(rival) { rival.hear_answers(turn, your_seat) }
   }
 }
 
@@ -379,6 +400,7 @@ fn collect_answers(rivals: [Rival?; 4], quote: Quote, your_answer: Answer, limit
   claim every seat, at_seat in rivals {
     if at_seat is some(rival) and seat != quote.quoter {
       takes_clear_gain(result.answers[seat], quote, rival.estimate())
+        and keeps_margin(result.answers[seat], quote, rival.estimate(), rival.persona)
         and backs_estimate(result.answers[seat], quote, rival.estimate(), limit)
     }
   }

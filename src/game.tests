@@ -108,7 +108,7 @@ test "a rival in another room, with only its pleats and the public record, acts 
 
       rival.hear_quote(turn.quote)
       if turn.quote.quoter != seat { expect turn.answers[seat] == rival.answer(turn.quote, limit) }
-      rival.hear_answers(turn)
+      rival.hear_answers(turn, your_seat)
     }
   }
 }

@@ -31,6 +31,18 @@ pub fn Answer.tickets(self) -> Int {
 // A quote, and each seat's answer to it.
 pub data Turn { quote: Quote, answers: [Answer; 4] } where answers[quote.quoter] == :pass
 
+// Returns the same turn, but with this seat's trade, if it made one, for that many tickets.
+pub fn Turn.with_stake(self, seat: Seat, stake: Stake) -> Turn {
+  var answers = @answers
+  answers[seat] = match answers[seat] {
+    :buy(_) => :buy(stake)
+    :sell(_) => :sell(stake)
+    :pass => :pass
+  }
+
+  Turn { quote: @quote, answers }
+}
+
 // Both start at zero. A bettor may sell tickets that they don't have, and then owes the payout.
 pub data Account { tickets: Int = 0, cash: Points = 0 }
 

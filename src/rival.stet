@@ -1,6 +1,6 @@
 // A computer bettor. It's told its own span and what happens in public, and never the bridge.
 import random
-import ./belief { Belief, Doubt, News, formed_by }
+import ./belief { Belief, Doubt, Listener, News, formed_by }
 import ./bridge { Load, Seat, Span }
 import ./market { Answer, Points, Price, Quote, Stake, Turn, points }
 
@@ -20,8 +20,8 @@ pub type Rival {
   belief: Belief,
   pub readonly heard: ProofOnly<List<News>> = proof_only([]),
 }
-  // It believes just what follows from all that it has heard.
-  claim formed_by(@heard, @persona.doubt) is some(formed) and identical(formed, @belief)
+  // It believes just what follows from all that it has heard, and from its own pleats.
+  claim formed_by(@heard, @listener()) is some(formed) and identical(formed, @belief)
 
   // It keeps the persona, the seat and the pleats that it was dealt.
   claim every method {
@@ -34,6 +34,10 @@ pub type Rival {
 
 pub fn Rival.new(persona: Persona, seat: Seat, span: Span, bluff_seed: u64) -> Rival {
   Rival { persona, seat, span, bluff_seed, belief: Belief.new() }
+}
+
+pub fn Rival.listener(self) -> Listener {
+  Listener { seat: @seat, span: @span, doubt: @persona.doubt }
 }
 
 pub spec fn Rival.coins_seen(self) -> Load { @belief.coins }
@@ -49,7 +53,7 @@ pub fn Rival.estimate(self) -> Price {
 // The estimate that follows from the news and one span of pleats, or none if they don't fit
 // together.
 pub spec fn estimate_from(news: [News], persona: Persona, seat: Seat, span: Span) -> Price? {
-  formed = try formed_by(news, persona.doubt)
+  formed = try formed_by(news, Listener { seat, span, doubt: persona.doubt })
   if formed.coins <= span.sum() { formed.estimate(seat, span) } else { none }
 }
 
@@ -89,11 +93,17 @@ pub spec fn backs_estimate(answer: Answer, quote: Quote, estimate: Price, limit:
     and (answer.tickets() >= 3) == (limit >= 3 and tenths > 20)
 }
 
+// Says that whoever gave this answer traded just if the expected gain beat their margin.
+pub spec fn keeps_margin(answer: Answer, quote: Quote, estimate: Price, persona: Persona) -> Bool {
+  (answer != :pass) == ((estimate.units - quote.price.units).abs() - 5 > persona.margin.units)
+}
+
 pub fn Rival.answer(self, quote: Quote, limit: Stake) -> Answer {
   claim never panics
   claim terminates
   claim pays(result, quote, @estimate())
   claim backs_estimate(result, quote, @estimate(), limit)
+  claim keeps_margin(result, quote, @estimate(), @persona)
 
   // Whatever it has heard, it never takes a trade that it knows can't gain.
   claim if result is :buy(_) { quote.ask() < points(@span.sum()) }
@@ -123,13 +133,13 @@ pub fn Rival.hear_quote(edit self, quote: Quote) {
   @heard = proof_only(@heard + [News.quoted(quote)])
 }
 
-pub fn Rival.hear_answers(edit self, turn: Turn) {
+pub fn Rival.hear_answers(edit self, turn: Turn, your_seat: Seat) {
   claim never panics
   claim terminates
-  claim @heard == old @heard + [News.answered(turn)]
+  claim @heard == old @heard + [News.answered(turn, your_seat)]
 
-  @belief.hear_answers(turn, @persona.doubt)
-  @heard = proof_only(@heard + [News.answered(turn)])
+  @belief.hear_answers(@belief.reading_of(turn, your_seat, @listener()), @persona.doubt)
+  @heard = proof_only(@heard + [News.answered(turn, your_seat)])
 }
 
 pub fn Rival.see_bridge_hold(edit self, coins: Load) {

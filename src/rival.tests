@@ -31,7 +31,7 @@ test "no talk gets a rival to accept a trade that it knows will lose" (
   var rival = Rival(persona, 2, span, 0)
   for turn in talk {
     rival.hear_quote(turn.quote)
-    rival.hear_answers(turn)
+    rival.hear_answers(turn, your_seat: 0)
   }
 
   held = min(coins, span.sum())
@@ -44,6 +44,7 @@ test "no talk gets a rival to accept a trade that it knows will lose" (
   }
 }
 
+// The quote is yours, so all of the answers are rivals', and count as they were given.
 test "a rival takes in every quote, trade and coin, with its own degree of doubt" (
   persona: Persona,
   seat: Seat,
@@ -53,11 +54,47 @@ test "a rival takes in every quote, trade and coin, with its own degree of doubt
   var rival = Rival(persona, seat, [9, 9, 9], 0), belief = Belief.new()
   rival.hear_quote(turn.quote)
   belief.hear_quote(turn.quote, persona.doubt)
-  rival.hear_answers(turn)
+  rival.hear_answers(turn, your_seat: turn.quote.quoter)
   belief.hear_answers(turn, persona.doubt)
   rival.see_bridge_hold(coins)
   belief.see_bridge_hold(coins)
   expect rival.belief == belief
+}
+
+// What a rival would believe after the turn, for each number of your tickets from 1 up.
+fn beliefs_by_number(rival: Rival, turn: Turn, your_seat: Seat) -> List<Belief> {
+  choices: List<Answer> = match turn.answers[your_seat] {
+    :buy(stake) => List.filled_by(stake, at => :buy(at + 1))
+    :sell(stake) => List.filled_by(stake, at => :sell(at + 1))
+    :pass => [:pass]
+  }
+
+  choices.map(choice => {
+    var answers = turn.answers, belief = rival.belief
+    answers[your_seat] = choice
+    belief.hear_answers(Turn { quote: turn.quote, answers }, rival.persona.doubt)
+    belief
+  })
+}
+
+test "a rival takes your answer as the best number of tickets, and the largest of equals" (
+  persona: Persona,
+  span: Span,
+  talk: [Turn; 3],
+  coins: Load,
+) {
+  var rival = Rival(persona, 2, span, 0)
+  rival.see_bridge_hold(min(coins, span.sum()))
+  your_seat = each(0, 1, 3)
+  for turn in talk {
+    rival.hear_quote(turn.quote)
+    beliefs = beliefs_by_number(rival, turn, your_seat)
+    estimates = beliefs.map(belief => belief.estimate(2, span))
+    best = if turn.answers[your_seat] is :buy(_) { estimates.max() } else { estimates.min() }
+    at = estimates.find_last_where(estimate => estimate == best) else panic("one of them is best")
+    rival.hear_answers(turn, your_seat)
+    expect rival.belief == beliefs[at]
+  }
 }
 
 test "Ada and Cleo quote their estimates" (seat: Seat, span: Span, seed: u64) {
@@ -105,7 +142,7 @@ test "Ada is swayed most by a low quote and the sales that follow, and Cleo leas
   estimates = [Persona.ada, Persona.bram, Persona.cleo].map(persona => {
     var rival = Rival(persona, 3, [9, 9, 9], 0)
     rival.hear_quote(turn.quote)
-    rival.hear_answers(turn)
+    rival.hear_answers(turn, your_seat: 1)
     rival.estimate()
   })
 

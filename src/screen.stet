@@ -1,5 +1,5 @@
 // The words that the player reads. Each function returns whole lines.
-import ./belief { Belief, News, formed_by }
+import ./belief { Belief, Listener, News, formed_by }
 import ./bridge { Seat, min_load }
 import ./game { Bettor, Collapse, Entry, Game, looks_the_same }
 import ./market { Points, Price, Quote, Turn, points }
@@ -91,7 +91,8 @@ fn worth_alone(game: Game) -> Price {
   claim never panics
 
   // It's the estimate of someone who has only seen the coins. Their doubt makes no difference.
-  claim formed_by([News.held(game.coins)], 1) is some(formed)
+  spec you = Listener { seat: game.your_seat, span: game.your_span(), doubt: 1 }
+  claim formed_by([News.held(game.coins)], you) is some(formed)
     and result == formed.estimate(game.your_seat, game.your_span())
 
   claim result >= points(game.coins)
