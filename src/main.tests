@@ -111,6 +111,21 @@ test "each new game has a seed of its own" with scenarios {
   })
 }
 
+// A fair draw leaves out some digit at some place less than once in a million tries.
+test "a new game's seed has 18 digits that could each be anything" with scenarios {
+  args = each("", "--bridges 2")
+  with_tool(() => {
+    var digits = Set<(Int, Int)>()
+    for _ in 0..200 {
+      seed = run_command(args).stdout.words().last()?.to_int() else panic("the seed comes last")
+      expect 0 <= seed <= 999_999_999_999_999_999
+      for place in 0..18 { digits.add((place, seed / 10.pow(place) % 10)) }
+    }
+
+    expect digits.size == 18 * 10
+  })
+}
+
 test "a wrong option is refused" with scenarios {
   with_tool(() => {
     expect run_command("--seed soon").exit_code == 2
