@@ -185,6 +185,16 @@ test "each bridge of a match is dealt from a seed 1,000,000,000 higher, for risi
   }
 }
 
+type NewSeed = Int where 0 <= it <= 999_999_999_999_999_999
+
+// If a deal ignored part of its seed, there would be fewer seeds to try.
+test "each bit of a seed makes a difference to every bridge of a match" (seed: NewSeed) {
+  games = deal_match(seed, 3)
+  for bit in 0..60 {
+    for at, other in deal_match(seed ^ (1 << bit), 3) { expect other.bridge != games[at].bridge }
+  }
+}
+
 test max_seed {
   1  => 9_223_372_036_854_775_807
   2  => 9_223_372_035_854_775_807

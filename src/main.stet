@@ -147,6 +147,18 @@ fn play(edit games: [Game], ante: Ante?) {
 }
 
 fn main() -> u8 {
+  // The deal is from the seed that you gave, or else from a fair draw among too many to try.
+  claim before game.deal_match(dealt_from, _, _) {
+    last cli.read<Options> returned given
+      and if given.seed is some(yours) {
+        dealt_from == yours
+      } else {
+        last Random.below(count) returned drawn
+          and dealt_from == drawn
+          and count == 1_000_000_000_000_000_000
+      }
+  }
+
   options = cli.read<Options>("paper-bridge") catch e { return cli.report(e) }
   seed = options.seed else Random.below(1_000_000_000)
   var dealt = game.deal_match(seed, options.bridges, options.ante)
