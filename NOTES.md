@@ -9,7 +9,7 @@
 3. A ticket pays one point for each coin finally held, and I only trade when I said I would, at the price that was quoted.
 4. Profits and losses add up to exactly zero.
 5. A rival accepts a quote only when its own estimate says that the trade pays.
-6. Nobody sees another bettor's pleats before the collapse: not the rivals, and not me. Nothing printed before a bridge's collapse gives away its hidden pleats.
+6. Nobody sees another bettor's pleats before the collapse: not the rivals, and not me. Nothing printed before a bridge's collapse gives away its hidden pleats, even an earlier bridge's collapse. README.md gives the limit.
 7. Rivals update their estimates from the trades and from the bridge's survival.
 8. Each total in a match is exactly the sum of that bettor's profits so far, and the four totals add up to zero.
 9. My answer trades just the number of tickets that I typed, no answer goes over the bridge's limit, and a rival takes extra tickets only when its own estimate promises that much.
@@ -48,6 +48,7 @@
 
 ### A match
 - `--bridges N` plays 1 to 12 bridges. With 1, or without the option, it's a lone bridge, with none of a match's lines.
+- Without `--seed`, a match or a lone bridge is equally likely to get any seed from 0 to 999,999,999,999,999,999.
 - Bridge 1 is dealt from the seed, and each later one from a seed 1,000,000,000 higher than the one before. Any other N is a wrong option, and so is a seed whose last bridge would be out of range.
 - Rivals and accounts start afresh on each bridge, and the line about your stake speaks of that bridge alone.
 - The rules and help end with a paragraph about the match, ahead of any about the pot, and each bridge has a heading.

@@ -44,6 +44,10 @@ Rivals usually take your larger trade as stronger news, and never as weaker. Tha
 about the size of your trade, just after you make it. A single ticket can still be read the other
 way, and so can a rival's larger trade.
 
+Without `--seed`, a game is equally likely to get any seed from 0 to 999,999,999,999,999,999, and its
+last line says which. That's too many seeds to try, so one collapse doesn't give away a match's later
+bridges. But the deal isn't made to withstand a codebreaker.
+
 With `--ante N`, from 1 to 9, everyone puts N points into a pot on each bridge. At the collapse it
 goes to the round 1 quote that's nearest to the coins held, and counts in the profits. Those who are
 equally near share it, and when three can't share it equally, the larger shares, by a tenth, go to
@@ -55,8 +59,9 @@ tables that are printed, are only tested, except where a rule says more.
 
 - **The bridge.** All of a match's bridges are dealt before the first quote. They're played in order,
   and no move changes their pleats. Coins go on one at a time, and never come off. A bridge holds
-  exactly as many as its weakest three pleats in a row, and falls under the next. Which seed deals
-  each bridge is only tested.
+  exactly as many as its weakest three pleats in a row, and falls under the next. A match is dealt
+  from the seed that you gave, or else from the system's random choice among all of the seeds above.
+  How each bridge follows from that seed is only tested.
 - **The order of play.** A round starts at the left, and each turn passes the quote one seat to the
   right. That every round is played to its end, unless you quit, is only tested.
 - **Trades.** Everyone starts each bridge with nothing. Until the collapse, tickets and points move

@@ -146,8 +146,11 @@ fn play(edit games: [Game], ante: Ante?) {
   Console.print(screen.match_over(score))
 }
 
+// A collapse shows enough to tell the match's seed from the rest, so there must be too many to try.
+const new_seed_count = 1_000_000_000_000_000_000
+
 fn main() -> u8 {
-  // The deal is from the seed that you gave, or else from a fair draw among too many to try.
+  // The deal is from the seed that you gave, or else from a fair draw of up to 18 digits.
   claim before game.deal_match(dealt_from, _, _) {
     last cli.read<Options> returned given
       and if given.seed is some(yours) {
@@ -160,7 +163,7 @@ fn main() -> u8 {
   }
 
   options = cli.read<Options>("paper-bridge") catch e { return cli.report(e) }
-  seed = options.seed else Random.below(1_000_000_000)
+  seed = options.seed else Random.below(new_seed_count)
   var dealt = game.deal_match(seed, options.bridges, options.ante)
   play(edit dealt, options.ante) catch e { return io.report(2, "paper-bridge: {e}") }
   ante = if options.ante is some(amount) { "--ante {amount} " } else { "" }

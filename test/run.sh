@@ -38,6 +38,12 @@ for seed in -1999990998 9223372025854775807 -9223372036854775808; do
   awk 'length > 80 { print "too wide: " $0; exit 1 }' out
 done
 
+# The real source of seeds fills all 18 digits, and the last line still fits and replays the match.
+for _ in $(seq 20); do "$PROGRAM" --bridges 12 --ante 9 < /dev/null > out; tail -n 1 out; done > last
+grep -Eq -e '--seed [0-9]{18}$' last
+awk 'length > 80 { print "too wide: " $0; exit 1 }' last
+"$PROGRAM" $(tail -n 1 out | sed 's/.*, add //') < /dev/null | cmp - out
+
 # A huge line that isn't even text is only a mistake.
 { head -c 20000000 /dev/zero | tr '\0' '\377'; echo; moves; } | "$PROGRAM" --seed 7 > noisy
 moves | "$PROGRAM" --seed 7 > out
