@@ -37,6 +37,9 @@ table Example          | args: Str                          | input: Str {
   pot_for_four         | "--ante 9 --seed 159"              | "help\np\n6.7\np\np\n"
   antes_back           | "--ante 3 --seed 22"               | "4\ns\np\nquit\n"
   pots_in_a_match      | "--bridges 2 --ante 4 --seed 1132" | "p\ns 1\nb 1\n5.8\n\n9.6\np\np\nb 2\n6.2\nb 1\ns 1\nb 1\n"
+  one_odd_tenth        | "--ante 1 --seed 2194"             | "p\np\np\n9.5\nquit\n"
+  two_odd_tenths       | "--ante 2 --seed 267"              | "8.9\np\np\np\nquit\n"
+  even_for_three       | "--ante 3 --seed 394"              | "p\n9.7\np\np\nquit\n"
 }
 
 test "the words and the layout are just as the owner gave them" with scenarios {
