@@ -514,7 +514,7 @@ fn Onlooker.see_verdict(edit self, profits: [Points], prefix: Str = "") {
   expect rest == if yours == best { "+{best}!" } else { "+{best}. You end on {signed(yours)}." }
 }
 
-// Returns each seat's share less its ante, and the line that says who took the pot.
+// Returns each seat's share less its ante, and the lines that say who took the pot.
 fn Onlooker.settle_pot(self, ante: Ante, held: Load) -> ([Points; 4], Text) {
   if @quotes.size < 4 {
     return ([0; 4], "Round 1 wasn't finished, so the antes go back.")
@@ -534,7 +534,12 @@ fn Onlooker.settle_pot(self, ante: Ante, held: Load) -> ([Points; 4], Text) {
 
   names = takers.map(seat => @names[seat]).join(" and ")
   verb = if takers.size > 1 { "share" } else if names == "You" { "take" } else { "takes" }
-  (gains, "{names} {verb} the pot of {4 * ante}.0.")
+  var words = "{names} {verb} the pot of {4 * ante}.0."
+  if 40 * ante % takers.size != 0 {
+    words.add("\nIt doesn't split evenly, so the odd tenths go to the leftmost of them.")
+  }
+
+  (gains, words)
 }
 
 fn Onlooker.see_collapse(edit self, revealed: Bridge, held: Load) {
@@ -564,7 +569,7 @@ fn Onlooker.see_collapse(edit self, revealed: Bridge, held: Load) {
   }
 
   @see(["It held {held} coins, so each ticket pays {held} points."])
-  if settled is some((_, line)) { @see([line]) }
+  if settled is some((_, words)) { @see_text(words) }
   @see_verdict(profits)
   for seat, name in @names { @totals.get_or_insert(name, 0) += profits[seat] }
 }

@@ -101,6 +101,35 @@ test "the biggest profit wins" {
   expect verdict(seating, [0, 0, 0, 0]) == "Everyone breaks even."
 }
 
+// Played games seldom tie, so this tries every set of takers. With none, the antes go back.
+test "the odd tenths are explained just when the shares differ, and go where it says" {
+  seating: [Bettor; 4] = [:ada, none, :bram, :cleo]
+  game = Game(folded, 1, [:ada, :bram, :cleo], 0)
+  for ante in 1..=9 {
+    for near in 0..16 {
+      takers = [0, 1, 2, 3].filter(seat => (near & (1 << seat)) != 0)
+      openings: List<Price> = List.filled_by(4, seat => if takers.has(seat) { 9 } else { 10 })
+      paid = pot.settle(ante, openings[..if takers.is_empty() { 3 } else { 4 }], 9)
+      fall = Collapse {
+        bridge: folded,
+        held: 9,
+        seating,
+        pot: paid,
+        profits: copy paid.gains[..],
+        diary: [],
+      }
+
+      lines = collapse(game, fall)
+      shares = takers.map(seat => paid.gains[seat])
+      expect shares.reversed().is_sorted()
+
+      explanation = "It doesn't split evenly, so the odd tenths go to the leftmost of them."
+      expect lines.find(explanation)
+        == if shares.min() == shares.max() { none } else { lines.size - 2 }
+    }
+  }
+}
+
 // The score after one bridge. The profits are Cleo's, Bram's, Ada's and yours.
 fn score_of(profits: List<Points>) -> Score {
   var score = Score(2)
