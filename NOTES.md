@@ -1,7 +1,7 @@
 # Notes
 
 ## Open questions
-1. **Who gets the odd tenth when three share the pot?** The ticket asks for equal shares, rounded to the nearest tenth. Unless the ante is 3, 6 or 9, three such shares don't add up to the pot: 1.3 each is 3.9 of 4.0, and 2.7 each is 8.1 of 8.0. That would break rules 4 and 8, which come first. So two get the rounded share, and the third's differs by a tenth, with the larger shares on the left: 1.4, 1.3, 1.3, or 2.7, 2.7, 2.6. That tenth can decide who wins. The other way is to keep the shares equal and have the fourth bettor lose a tenth more or less than their ante.
+None.
 
 ## Rules that must always hold
 1. Every bridge of a match, and so its breaking load, is fixed before the first quote. Nothing that anyone quotes or trades changes it.
@@ -61,10 +61,10 @@
 ### The pot
 - `--ante N` takes a whole number from 1 to 9, and anything else is a wrong option. On each bridge that's played, everyone puts N points into a pot.
 - At the collapse, the pot goes to the round 1 quote that's nearest to the coins held, above or below. The quoted price counts, even if it was a bluff.
-- Those who are equally near get equal shares. If the pot doesn't divide into equal tenths, the odd tenths go one each to the leftmost of them (question 1).
+- Those who are equally near get equal shares. If the pot doesn't divide into equal tenths, the odd tenths go one each to the leftmost of them, and can decide who wins.
 - If you leave before all four quotes of round 1 have been answered, everyone gets their ante back. Leaving later doesn't affect the pot.
 - The collapse has a `pot` row between `cash` and `profit`, with each bettor's share less their ante. It counts in their profit, and so in the verdict and in a match's totals.
-- The line before a bridge's verdict says who took the pot, with names in seat order, or that the antes go back.
+- Before a bridge's verdict, a line says who took the pot, with names in seat order, or that the antes go back. Just when the shares aren't equal, it's followed by `It doesn't split evenly, so the odd tenths go to the leftmost of them.`
 - The rules and help end with two lines about the pot, and the last line has `--ante N` just before `--seed`.
 - The line about your stake leaves the pot out, and rivals pay it no attention.
 

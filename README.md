@@ -51,7 +51,7 @@ bridges. But the deal isn't made to withstand a codebreaker.
 With `--ante N`, from 1 to 9, everyone puts N points into a pot on each bridge. At the collapse it
 goes to the round 1 quote that's nearest to the coins held, and counts in the profits. Those who are
 equally near share it, and when three can't share it equally, the larger shares, by a tenth, go to
-the leftmost. If you quit before round 1 is finished, the antes go back.
+the leftmost, and the collapse says so. If you quit before round 1 is finished, the antes go back.
 
 ## What's proved
 These rules are proved of the game itself. Reading the options and your lines, and the words and
@@ -123,7 +123,7 @@ weaken them, since those calls are proved to finish.
   your pleats, your typing and the rivals' public moves accounts for every line before the collapse.
   With the revealed strengths, it then checks the quotes, accounts, pot and winner that the collapse
   shows. In a match it keeps its own totals, and checks the `match` row, the standings and the
-  verdict. src/transcripts/ has twelve whole games and the ends of five long matches, which the
+  verdict. src/transcripts/ has fifteen whole games and the ends of five long matches, which the
   program has to print exactly.
 
 ## The code

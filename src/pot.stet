@@ -12,6 +12,12 @@ pub data Pot {
   gains: [Points; 4],   // each share, less the ante
 }
 
+// Returns true if some takers got a tenth more than others.
+pub fn Pot.has_odd_tenths(self) -> Bool {
+  shares = [0, 1, 2, 3].filter(seat => @is_taker[seat]).map(seat => @gains[seat])
+  shares.min() != shares.max()
+}
+
 spec fn tenths_off(price: Price, held: Load) -> Int { (price.units - 10 * held).abs() }
 
 // Says that the pot went to just the nearest quotes, in shares that are equal to within a tenth.

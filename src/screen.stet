@@ -156,7 +156,13 @@ pub fn collapse(game: Game, fall: Collapse) -> List<Text> {
   }
 
   lines.push("It held {fall.held} coins, so each ticket pays {fall.held} points.")
-  if fall.pot is some(paid) { lines.push(pot_takers(fall.seating, paid)) }
+  if fall.pot is some(paid) {
+    lines.push(pot_takers(fall.seating, paid))
+    if paid.has_odd_tenths() {
+      lines.push("It doesn't split evenly, so the odd tenths go to the leftmost of them.")
+    }
+  }
+
   lines + [verdict(fall.seating, fall.profits)]
 }
 
