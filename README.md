@@ -40,7 +40,7 @@ In a match, the biggest total wins. An answer is for 1 ticket on the first bridg
 second and up to 3 after that. Rivals back a good read too. The standings follow each collapse. If you
 quit, the match ends there, and nobody wins it.
 
-Rivals usually take your larger trade as stronger news, and never as weaker. That promise is only
+Rivals take your larger trade as stronger news, or at least never as weaker. That promise is only
 about the size of your trade, just after you make it. A single ticket can still be read the other
 way, and so can a rival's larger trade.
 

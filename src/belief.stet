@@ -138,7 +138,7 @@ spec fn is_cut_from(reading: Turn, turn: Turn, your_seat: Seat) -> Bool {
 }
 
 // Says that one estimate is at least as far as another in the direction of this trade.
-pub spec fn is_no_weaker(trade: Answer, estimate: Price, other: Price) -> Bool {
+spec fn is_no_weaker(trade: Answer, estimate: Price, other: Price) -> Bool {
   if trade is :buy(_) { estimate >= other } else { estimate <= other }
 }
 

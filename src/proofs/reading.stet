@@ -19,6 +19,5 @@ pub proof fn readings_keep_order(
   )
 
   taken = of_smaller.answers[your_seat].tickets()
-  prove 1 <= taken <= fewer
   prove of_smaller == turn.with_stake(your_seat, taken)
 }
