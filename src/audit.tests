@@ -1,8 +1,8 @@
 // A model that settles a bridge from its printed words alone, as a suspicious player would.
-import server/scenarios { run_command }
-import ./main { with_tool }
+import server/scenarios
+import ./main { output_of, with_tool }
 import ./market { Points }
-import ./printout { cells, ending, number, revealed_pleats }
+import ./printout { after_collapse, cells, number, revealed_pleats }
 
 pub fn audit(output: Str, has_pot: Bool) {
   pleats = revealed_pleats(output)
@@ -30,14 +30,14 @@ pub fn audit(output: Str, has_pot: Bool) {
   }
 
   if has_pot {
-    gains = cells(ending(output), "pot")
-    for seat, who in cells(ending(output), "") {
+    gains = cells(after_collapse(output), "pot")
+    for seat, who in cells(after_collapse(output), "") {
       profits.get_or_insert(who, 0) += number(gains[seat])
     }
   }
 
-  printed = cells(ending(output), "profit").map(cell => number(cell))
-  expect printed == cells(ending(output), "").map(who => profits.get(who) else 0)
+  printed = cells(after_collapse(output), "profit").map(cell => number(cell))
+  expect printed == cells(after_collapse(output), "").map(who => profits.get(who) else 0)
   expect printed.sum() == 0
 }
 
@@ -45,8 +45,8 @@ pub fn audit(output: Str, has_pot: Bool) {
 test "three share a pot that doesn't divide, and the profits still add up to zero" with scenarios {
   with_tool(() => {
     for (ante, row) in [(1, "-1.0 +0.4 +0.3 +0.3"), (2, "-2.0 +0.7 +0.7 +0.6")] {
-      output = run_command("--ante {ante} --seed 652", input: "p\np\np\n8.4\n").stdout
-      expect cells(ending(output), "pot").join(" ") == row
+      output = output_of("--ante {ante} --seed 652", "p\np\np\n8.4\n")
+      expect cells(after_collapse(output), "pot").join(" ") == row
       expect output.contains("\nBram and Cleo and You share the pot of {4 * ante}.0.\n")
       audit(output, has_pot: true)
     }

@@ -1,6 +1,6 @@
 // The owner's cases.
-import server/scenarios { run_command }
-import ./main { with_tool }
+import server/scenarios
+import ./main { output_of, with_tool }
 
 const transcripts = embed "transcripts/"
 
@@ -32,19 +32,15 @@ table Example          | args: Str                          | input: Str {
 test "the words and the layout are just as the owner gave them" with scenarios {
   example = each(Example.all)
   with_tool(() => {
-    run = run_command(example.args, input: example.input)
-    expect run.exit_code == 0 and run.stderr == ""
-    expect run.stdout == transcript(example.name)
+    expect output_of(example.args, example.input) == transcript(example.name)
   })
 }
 
 // These matches are long, so each transcript starts at the question that gets the large trade.
 fn expect_ending(args: Str, input: Str, name: Str) {
   with_tool(() => {
-    run = run_command(args, input: input)
     expected = transcript(name)
-    expect run.exit_code == 0 and run.stderr == ""
-    expect run.stdout.last_bytes(expected.size) == expected
+    expect output_of(args, input).last_bytes(expected.size) == expected
   })
 }
 

@@ -1,28 +1,37 @@
 // Tests of the options and the replies, which run the real main on a simulated machine.
 import server/scenarios { becomes_true, run_command, start_command }
-import ./printout { cells, ending }
+import ./printout { after_collapse, cells }
 
 pub fn with_tool(scene: fn()) { scenarios.run(main, autostart: false, scene) }
 
-// On bridge 7, Ada quotes first and you quote second. It holds 6 coins.
-fn play_seven(input: Str) -> Text {
-  run = run_command("--seed 7", input: input)
+// Runs a game that has to end well, and returns what it printed.
+pub fn output_of(args: Str, input: Str = "") -> Text {
+  run = run_command(args, input: input)
   expect run.exit_code == 0 and run.stderr == ""
   run.stdout
 }
 
+// Expects a command line to be refused, in words that name the option at fault.
+fn expect_refused(args: Str, option: Str) {
+  run = run_command(args)
+  expect run.exit_code == 2 and run.stdout == "" and run.stderr.contains(option)
+}
+
+// On bridge 7, Ada quotes first and you quote second. It holds 6 coins.
+fn play_seven(input: Str) -> Text { output_of("--seed 7", input) }
+
 test "a seed repeats its game, and a new game says what its seed was" with scenarios {
   with_tool(() => {
-    output = run_command("").stdout
+    output = output_of("")
     seed = output.words().last() else panic("the game printed something")
-    expect run_command("--seed {seed}").stdout == output
-    expect play_seven("") != run_command("--seed 8").stdout
+    expect output_of("--seed {seed}") == output
+    expect play_seven("") != output_of("--seed 8")
   })
 }
 
 test "each new game has a seed of its own" with scenarios {
   with_tool(() => {
-    expect Set.of(List.filled_by(5, _ => run_command("").stdout)).size == 5
+    expect Set.of(List.filled_by(5, _ => output_of(""))).size == 5
   })
 }
 
@@ -32,7 +41,7 @@ test "a new game's seed has 18 digits that could each be anything" with scenario
   with_tool(() => {
     var digits = Set<(Int, Int)>()
     for _ in 0..200 {
-      seed = run_command(args).stdout.words().last()?.to_int() else panic("the seed comes last")
+      seed = output_of(args).words().last()?.to_int() else panic("the seed comes last")
       expect 0 <= seed <= 999_999_999_999_999_999
       for place in 0..18 { digits.add((place, seed / 10.pow(place) % 10)) }
     }
@@ -43,7 +52,7 @@ test "a new game's seed has 18 digits that could each be anything" with scenario
 
 test "a wrong option is refused" with scenarios {
   with_tool(() => {
-    expect run_command("--seed soon").exit_code == 2
+    expect_refused("--seed soon", "--seed")
     expect run_command("--help").stdout.contains("usage")
   })
 }
@@ -51,8 +60,8 @@ test "a wrong option is refused" with scenarios {
 test "a match has 1 to 12 bridges" with scenarios {
   with_tool(() => {
     for bridges in ["0", "13", "-1", "2.5", "many"] {
-      run = run_command("--bridges={bridges}")
-      expect run.exit_code == 2 and run.stdout == "" and run.stderr.contains("--bridges")
+      expect_refused("--bridges={bridges}", "--bridges")
+      expect_refused("--bridges {bridges}", "--bridges")
     }
   })
 }
@@ -60,27 +69,25 @@ test "a match has 1 to 12 bridges" with scenarios {
 test "an ante is a whole number from 1 to 9" with scenarios {
   with_tool(() => {
     for ante in [" 0", " 10", "=-1", " 2.5", " 1.0", " some", "=", ""] {
-      run = run_command("--ante{ante}")
-      expect run.exit_code == 2 and run.stdout == "" and run.stderr.contains("--ante")
+      expect_refused("--ante{ante}", "--ante")
     }
   })
 }
 
 test "a seed is refused just when its last bridge would be out of range" with scenarios {
   with_tool(() => {
-    run = run_command("--bridges 2 --seed 9223372035854775808")
-    expect run.exit_code == 2 and run.stdout == "" and run.stderr.contains("--seed")
-    expect run_command("--bridges 2 --seed 9223372035854775807").exit_code == 0
-    expect run_command("--seed 9223372036854775807").exit_code == 0
+    expect_refused("--bridges 2 --seed 9223372035854775808", "--seed")
+    _ = output_of("--bridges 2 --seed 9223372035854775807")
+    _ = output_of("--seed 9223372036854775807")
   })
 }
 
 test "a match is won on the totals, unless you leave it, even at the last question" with scenarios {
   with_tool(() => {
     moves = "b\nb\nb\n3.9\n\np\ns\np\n"
-    finished = run_command("--bridges 2 --seed 260410", input: "{moves}5.2\n").stdout
+    finished = output_of("--bridges 2 --seed 260410", "{moves}5.2\n")
     expect finished.contains("Match over. Ada wins with +5.4. You end on +2.0.")
-    left = run_command("--bridges 2 --seed 260410", input: "{moves}quit\n").stdout
+    left = output_of("--bridges 2 --seed 260410", "{moves}quit\n")
     expect left.contains("Standings after 2 of 2") and left.contains("You left the match")
     expect not left.contains("Match over.")
   })
@@ -88,7 +95,7 @@ test "a match is won on the totals, unless you leave it, even at the last questi
 
 // This plays out the first of three bridges.
 fn after_first_bridge(input: Str) -> Text {
-  run_command("--bridges 3 --seed 227900", input: "s\ns\ns\n4.7\n{input}").stdout
+  output_of("--bridges 3 --seed 227900", "s\ns\ns\n4.7\n{input}")
 }
 
 test "between bridges, help and quit work, and only an empty line goes on" with scenarios {
@@ -104,7 +111,7 @@ test "between bridges, help and quit work, and only an empty line goes on" with 
 
 test "help between bridges ends with the pot too" with scenarios {
   with_tool(() => {
-    output = run_command("--bridges 3 --ante 2 --seed 227900", input: "s\ns\ns\n4.7\nhelp\n").stdout
+    output = output_of("--bridges 3 --ante 2 --seed 227900", "s\ns\ns\n4.7\nhelp\n")
     expect output.contains("{screen.rules(Score(3), 2)}\n\nPress Enter for bridge 2")
   })
 }
@@ -112,10 +119,10 @@ test "help between bridges ends with the pot too" with scenarios {
 test "a new match says what its seed was, on its last line alone" with scenarios {
   with_tool(() => {
     input = "\n8\n".repeat(200)
-    output = run_command("--bridges 2", input: input).stdout
+    output = output_of("--bridges 2", input)
     seed = output.words().last() else panic("the game printed something")
     expect output.contains("Match over.") and output.count(seed) == 1
-    expect run_command("--bridges 2 --seed {seed}", input: input).stdout == output
+    expect output_of("--bridges 2 --seed {seed}", input) == output
   })
 }
 
@@ -136,7 +143,7 @@ test "a mistake or a call for help doesn't cost a turn" with scenarios {
     expect fumbled.count("Type b to buy") == 1
     expect fumbled.count("Type a price from 3 to 27") == 4
     expect fumbled.count("COINS ON A PAPER BRIDGE") == 2
-    expect ending(fumbled) == ending(play_seven("b\n7.5\n"))
+    expect after_collapse(fumbled) == after_collapse(play_seven("b\n7.5\n"))
   })
 }
 
@@ -151,7 +158,7 @@ test "quitting doesn't escape a bad trade" with scenarios {
   with_tool(() => {
     output = play_seven("b\nquit\nb\n")
     expect output.contains("You buy at 10.5.") and output.contains("It held 6 coins")
-    expect cells(ending(output), "profit")[1] == "-4.5"
+    expect cells(after_collapse(output), "profit")[1] == "-4.5"
     expect output == play_seven("b\n")
   })
 }

@@ -1,14 +1,14 @@
 // A model that accounts for every line of a game or a match, and the tests that play against it.
 import random
-import server/scenarios { run_command }
+import server/scenarios
 import ./audit { audit }
 import ./belief { Belief }
 import ./bridge { Bridge, Load, Seat, Span }
-import ./main { with_tool }
+import ./main { output_of, with_tool }
 import ./market { Answer, Points, Price, Stake }
 import ./picture
 import ./pot { Ante }
-import ./printout { cells, ending, number, revealed_pleats }
+import ./printout { after_collapse, cells, number, revealed_pleats }
 import ./score { Score }
 import ./screen
 
@@ -273,7 +273,7 @@ fn Onlooker.see_collapse(edit self, revealed: Bridge, held: Load) {
 
 // `output` is this bridge's part. Returns false if the input ended during it.
 fn Onlooker.see_bridge(edit self, output: Str, seed: Int, limit: Stake) -> Bool {
-  names = cells(ending(output), "")
+  names = cells(after_collapse(output), "")
   you = names.find("You") else panic("you have no seat")
   var revealed = Bridge { pleats: [1; 12] }, rng = random.new(seed)
   for at, pleat in revealed_pleats(output) { revealed.pleats[at] = pleat.to_int(:down) }
@@ -377,9 +377,8 @@ fn play_and_check(
   typed = List.filled(repeats, copy lines).join([])
   args = if bridges == 1 { "--seed={seed}" } else { "--bridges {bridges} --seed={seed}" }
   with_tool(() => {
-    run = run_command(ante_option(ante) + args, input: typed.map(line => "{line.text}\n").join(""))
-    expect run.exit_code == 0 and run.stderr == ""
-    look_on(run.stdout, seed, bridges, ante, typed)
+    output = output_of(ante_option(ante) + args, typed.map(line => "{line.text}\n").join(""))
+    look_on(output, seed, bridges, ante, typed)
   })
 }
 

@@ -1,7 +1,9 @@
 // Helpers that pick facts out of what a game printed.
 import ./market { Points }
 
-pub fn ending(output: Str) -> Str { output.cut_text("COLLAPSES!").1 else panic("it never fell") }
+pub fn after_collapse(output: Str) -> Str {
+  output.cut_text("COLLAPSES!").1 else panic("it never fell")
+}
 
 // Returns the four cells of the table's row with this label.
 pub fn cells(text: Str, label: Str) -> List<Text> {
@@ -16,6 +18,7 @@ pub fn number(word: Str) -> Points {
 }
 
 pub fn revealed_pleats(output: Str) -> List<Points> {
-  strengths = ending(output).lines().first_where(line => line.has('[')) else panic("no strengths")
+  strengths =
+    after_collapse(output).lines().first_where(line => line.has('[')) else panic("no strengths")
   strengths.words().map(word => number(word.trim_chars(ascii_set("[]"))))
 }
