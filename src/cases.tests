@@ -1,4 +1,4 @@
-// The owner's cases.
+// The games whose exact output the owner gave. Each is in the transcript of the same name.
 import server/scenarios
 import ./main { output_of, with_tool }
 
@@ -10,7 +10,6 @@ fn transcript(name: Str) -> Text {
   found.1.utf8_lossy()
 }
 
-// The owner gave the exact output of each of these, which is in the transcript of the same name.
 table Example          | args: Str                          | input: Str {
   lone_bridge          | "--bridges 1 --seed 7"             | "b 2\np\n9\np\ns 1\nquit\n"
   help_and_quit        | "--bridges 12 --seed 7"            | "help\np\n9\np\ns\nquit\n"
@@ -27,57 +26,44 @@ table Example          | args: Str                          | input: Str {
   one_odd_tenth        | "--ante 1 --seed 2194"             | "p\np\np\n9.5\nquit\n"
   two_odd_tenths       | "--ante 2 --seed 267"              | "8.9\np\np\np\nquit\n"
   even_for_three       | "--ante 3 --seed 394"              | "p\n9.7\np\np\nquit\n"
+  buying_3             | "--bridges 3 --seed 2487"          | buying_3_input
+  selling_3            | "--bridges 3 --seed 1016"          | selling_3_input
+  bought_2_as_1        | "--bridges 2 --seed 546"           | bought_2_as_1_input
+  bought_3_as_2        | "--bridges 3 --seed 5419"          | bought_3_as_2_input
+  bought_2_as_2        | "--bridges 2 --seed 546"           | bought_2_as_2_input
 }
+
+// Buying 3 doesn't make Ada think less of a ticket than buying 1.
+const buying_3_input =
+  "10\np\np\np\n".repeat(8) + "\np\n10\np\np\n\n" + "p\n10\np\np\n".repeat(7) + "b 3\n10\np\nquit\n"
+
+// Selling 3 doesn't make Ada think more of a ticket than selling 1.
+const selling_3_input = "p\np\n9\np\n".repeat(4)
+  + "\n"
+  + "9\np\np\np\n".repeat(5)
+  + "\n"
+  + "9\np\np\np\n".repeat(7)
+  + "9\np\ns 3\np\n9\np\nquit\n"
+
+// Estimates of 9.9 and 9.8 count as 1 bought, for the rest of the bridge.
+const bought_2_as_1_input =
+  "p\n9\np\np\n\n" + "p\np\np\n9\n".repeat(4) + "p\np\nb 2\n9\np\np\np\n9\np\np\np\nquit\n"
+
+// Estimates of 9.5, 9.5 and 9.4 count as 2 bought.
+const bought_3_as_2_input = "p\np\n9\np\n".repeat(2)
+  + "\n"
+  + "p\np\n9\np\n".repeat(13)
+  + "\n"
+  + "9\np\np\np\n".repeat(6)
+  + "9\np\nb 3\np\n9\np\np\np\n9\np\nquit\n"
+
+// Estimates of 10.0 and 10.0 count as 2 bought.
+const bought_2_as_2_input =
+  "p\n9\np\np\n\n" + "p\np\np\n9\n".repeat(4) + "p\nb 2\np\n9\np\np\np\n9\np\np\nquit\n"
 
 test "the words and the layout are just as the owner gave them" with scenarios {
   example = each(Example.all)
   with_tool(() => {
     expect output_of(example.args, example.input) == transcript(example.name)
   })
-}
-
-// These matches are long, so each transcript starts at the question that gets the large trade.
-fn expect_ending(args: Str, input: Str, name: Str) {
-  with_tool(() => {
-    expected = transcript(name)
-    expect output_of(args, input).last_bytes(expected.size) == expected
-  })
-}
-
-test "buying 3 doesn't make Ada think less of a ticket than buying 1" with scenarios {
-  input = "10\np\np\np\n".repeat(8)
-    + "\np\n10\np\np\n\n"
-    + "p\n10\np\np\n".repeat(7)
-    + "b 3\n10\np\nquit\n"
-  expect_ending("--bridges 3 --seed 2487", input, "end_after_buying_3")
-}
-
-test "selling 3 doesn't make Ada think more of a ticket than selling 1" with scenarios {
-  input = "p\np\n9\np\n".repeat(4)
-    + "\n"
-    + "9\np\np\np\n".repeat(5)
-    + "\n"
-    + "9\np\np\np\n".repeat(7)
-    + "9\np\ns 3\np\n9\np\nquit\n"
-  expect_ending("--bridges 3 --seed 1016", input, "end_after_selling_3")
-}
-
-test "estimates of 9.9 and 9.8 count as 1 bought, for the rest of the bridge" with scenarios {
-  input = "p\n9\np\np\n\n" + "p\np\np\n9\n".repeat(4) + "p\np\nb 2\n9\np\np\np\n9\np\np\np\nquit\n"
-  expect_ending("--bridges 2 --seed 546", input, "end_with_2_read_as_1")
-}
-
-test "estimates of 9.5, 9.5 and 9.4 count as 2 bought" with scenarios {
-  input = "p\np\n9\np\n".repeat(2)
-    + "\n"
-    + "p\np\n9\np\n".repeat(13)
-    + "\n"
-    + "9\np\np\np\n".repeat(6)
-    + "9\np\nb 3\np\n9\np\np\np\n9\np\nquit\n"
-  expect_ending("--bridges 3 --seed 5419", input, "end_with_3_read_as_2")
-}
-
-test "estimates of 10.0 and 10.0 count as 2 bought" with scenarios {
-  input = "p\n9\np\np\n\n" + "p\np\np\n9\n".repeat(4) + "p\nb 2\np\n9\np\np\np\n9\np\np\nquit\n"
-  expect_ending("--bridges 2 --seed 546", input, "end_with_2_read_as_2")
 }
