@@ -17,11 +17,15 @@ test "a profit follows its bettor from seat to seat" {
   ]
 }
 
-// The profits are Cleo's, Bram's, Ada's and yours.
-fn places(profits: List<Points>) -> Text {
+// The score after the first of two bridges. The profits are Cleo's, Bram's, Ada's and yours.
+pub fn score_of(profits: List<Points>) -> Score {
   var score = Score(2)
   score.add(collapse_with([:cleo, :bram, :ada, none], profits))
-  score.standings().map(row => "{row.place} {row.bettor?.title else "You"}").join(", ")
+  score
+}
+
+fn places(profits: List<Points>) -> Text {
+  score_of(profits).standings().map(row => "{row.place} {row.bettor?.title else "You"}").join(", ")
 }
 
 test "equal totals share a place, in the order You, Ada, Bram, Cleo" {

@@ -1,10 +1,16 @@
 import ./bridge { Bridge }
-import ./market { Answer }
+import ./market { Answer, Stake }
+import ./score { score_of }
 
 const folded = Bridge { pleats: [9, 8, 7, 2, 3, 4, 4, 4, 5, 5, 6, 7] }
 
+// Ada, Bram and Cleo sit in that order, in the seats that you leave.
+fn game_on(dealt: Bridge, your_seat: Seat, limit: Stake = 1) -> Game {
+  Game(dealt, your_seat, [:ada, :bram, :cleo], bluff_seed: 0, limit: limit)
+}
+
 test "a turn is told in seat order, without the quoter" {
-  game = Game(folded, 1, [:ada, :bram, :cleo], 0)
+  game = game_on(folded, 1)
   quote = Quote { quoter: 2, price: 8 }
   expect ask_for_answer(game, quote) == "Bram quotes 8.0. (b)uy at 8.5, (s)ell at 7.5 or (p)ass?"
   expect answers(game, Turn { quote, answers: [:sell(1), :buy(1), :pass, :pass] })
@@ -12,14 +18,14 @@ test "a turn is told in seat order, without the quoter" {
 }
 
 test "a trade of several tickets shows their number" {
-  game = Game(folded, 1, [:ada, :bram, :cleo], 0)
+  game = game_on(folded, 1)
   quote = Quote { quoter: 3, price: 5.1 }
   expect answers(game, Turn { quote, answers: [:sell(1), :sell(3), :buy(2), :pass] })
     == "  Ada sells at 4.6. You sell 3 at 4.6. Bram buys 2 at 5.6."
 }
 
 test "a round shows what you stand to win or lose" {
-  var game = Game(folded, 0, [:ada, :bram, :cleo], 0)
+  var game = game_on(folded, 0)
   expect your_stake(game) == []
   _ = game.quote(20)  // All three sell to you at 19.5.
   expect your_stake(game)
@@ -27,7 +33,7 @@ test "a round shows what you stand to win or lose" {
 }
 
 test "a huge stake still fits on one line" {
-  var game = Game(Bridge { pleats: [9; 12] }, 0, [:ada, :bram, :cleo], 0)
+  var game = game_on(Bridge { pleats: [9; 12] }, 0)
   while game.ledger.accounts[0].tickets > -130 {
     match game.stage {
       :your_quote => _ = game.quote(3)
@@ -62,7 +68,7 @@ fn screens_of(take game: Game, price: Price, answer: Answer) -> List<Text> {
 
 test "every line of the longest game fits in 80 columns, however you play" {
   limit = each(1, 3)
-  game = Game(Bridge { pleats: [9; 12] }, each(0, 3), [:ada, :bram, :cleo], 0, limit)
+  game = game_on(Bridge { pleats: [9; 12] }, each(0, 3), limit)
   for line in screens_of(
     game,
     each(3, 15, 27),
@@ -79,8 +85,7 @@ test "the first screen is the same whatever the hidden pleats are" (
 ) {
   var refolded = other
   for at in 3 * seat..3 * seat + 3 { refolded.pleats[at] = one.pleats[at] }
-  expect round(Game(one, seat, [:ada, :bram, :cleo], 0), Score(1))
-    == round(Game(refolded, seat, [:ada, :bram, :cleo], 0), Score(1))
+  expect round(game_on(one, seat), Score(1)) == round(game_on(refolded, seat), Score(1))
 }
 
 test "the diary shows up a bluff, and leaves gaps where nobody got to quote" {
@@ -104,7 +109,7 @@ test "the biggest profit wins" {
 // Played games seldom tie, so this tries every set of takers. With none, the antes go back.
 test "the odd tenths are explained just when the shares differ, and go where it says" {
   seating: [Bettor; 4] = [:ada, none, :bram, :cleo]
-  game = Game(folded, 1, [:ada, :bram, :cleo], 0)
+  game = game_on(folded, 1)
   for ante in 1..=9 {
     for near in 0..16 {
       takers = [0, 1, 2, 3].filter(seat => (near & (1 << seat)) != 0)
@@ -130,20 +135,6 @@ test "the odd tenths are explained just when the shares differ, and go where it 
   }
 }
 
-// The score after one bridge. The profits are Cleo's, Bram's, Ada's and yours.
-fn score_of(profits: List<Points>) -> Score {
-  var score = Score(2)
-  score.add(Collapse {
-    bridge: folded,
-    held: 9,
-    seating: [:cleo, :bram, :ada, none],
-    profits,
-    diary: [],
-  })
-
-  score
-}
-
 test "the biggest total wins a match, and ties are named in the order of the standings" {
   expect match_over(score_of([2, -4, 0, 2])) == "Match over. You and Cleo tie with +2.0!"
   expect match_over(score_of([0, 2, 2, -4]))
@@ -156,6 +147,6 @@ test "the largest totals fit their columns" {
   score = score_of([45_000, 45_000, 45_000, -135_000])
   expect match_over(score).size <= 80
   expect standings(score)[4..6] == ["  1. Cleo  +45000.0", "  4. You  -135000.0"]
-  expect round(Game(folded, 1, [:ada, :bram, :cleo], 0), score)
+  expect round(game_on(folded, 1), score)
     .has("match     | +45000.0  | -135000.0 | +45000.0  | +45000.0  |")
 }
