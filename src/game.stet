@@ -5,9 +5,7 @@ import ./belief { News }
 import ./bridge { Bridge, Load, Seat, Span, min_load }
 import ./market { Answer, Ledger, Points, Price, Quote, Stake, Turn, is_recorded, max_stake }
 import ./pot { Ante, Pot, is_paid }
-import ./rival {
-  Persona, Rival, backs_estimate, estimate_from, keeps_margin, pays, takes_clear_gain,
-}
+import ./rival { Persona, Rival, estimate_from, is_right_answer }
 
 // A rival, or none for you.
 pub type Bettor = Persona?
@@ -135,19 +133,14 @@ spec fn news_of(turn: Turn, your_seat: Seat) -> [News] {
   [News.quoted(turn.quote), News.answered(turn, your_seat)]
 }
 
-// Says that no rival traded unless its own estimate, once it had heard the quote, said that it
-// pays, that none was left out of a trade that clearly did or that beat its margin, and that each
-// took as many tickets as that estimate calls for.
-spec fn pays_rivals(rivals: [Rival?; 4], turn: Turn, limit: Stake) -> Bool {
+// Says that each rival answered by the rule, on its own estimate once it had heard the quote.
+spec fn rivals_answered_rightly(rivals: [Rival?; 4], turn: Turn, limit: Stake) -> Bool {
   every seat, at_seat in rivals {
     if at_seat is some(rival) {
       heard = rival.heard + [News.quoted(turn.quote)]
       estimate_from(heard, rival.persona, seat, rival.span) is some(estimate)
-        and pays(turn.answers[seat], turn.quote, estimate)
         and (seat == turn.quote.quoter
-          or (takes_clear_gain(turn.answers[seat], turn.quote, estimate)
-            and keeps_margin(turn.answers[seat], turn.quote, estimate, rival.persona)
-            and backs_estimate(turn.answers[seat], turn.quote, estimate, limit)))
+          or is_right_answer(turn.answers[seat], turn.quote, estimate, rival.persona.margin, limit))
     }
   }
 }
@@ -267,7 +260,7 @@ pub fn Game.quote(edit self, price: Price) -> Turn {
   claim terminates
   claim result.quote == Quote { quoter: @your_seat, price }
   claim is_recorded(old @ledger, @ledger, result)
-  claim pays_rivals(old @rivals, result, @limit)
+  claim rivals_answered_rightly(old @rivals, result, @limit)
   claim every given in result.answers { given.tickets() <= @limit }
   claim @news == old @news + news_of(result, @your_seat)
   claim @turns_this_round() == old @turns_this_round() + 1
@@ -282,7 +275,7 @@ pub fn Game.answer(edit self, answer: Answer) -> Turn {
   claim terminates
   claim old @stage == :your_answer(result.quote) and result.answers[@your_seat] == answer
   claim is_recorded(old @ledger, @ledger, result)
-  claim pays_rivals(old @rivals, result, @limit)
+  claim rivals_answered_rightly(old @rivals, result, @limit)
   claim every given in result.answers { given.tickets() <= @limit }
   claim @news == old @news + news_of(result, @your_seat)
   claim @turns_this_round() == old @turns_this_round() + 1
@@ -327,7 +320,7 @@ fn Game.trade(edit self, quote: Quote, your_answer: Answer) -> Turn {
   claim terminates
   claim result.quote == quote and result.answers[@your_seat] == your_answer
   claim is_recorded(old @ledger, @ledger, result)
-  claim pays_rivals(old @rivals, result, @limit)
+  claim rivals_answered_rightly(old @rivals, result, @limit)
   claim every given in result.answers { given.tickets() <= @limit }
   claim @news == old @news + news_of(result, @your_seat)
   claim @turns_this_round() == old @turns_this_round() + 1
@@ -392,16 +385,9 @@ fn collect_answers(rivals: [Rival?; 4], quote: Quote, your_answer: Answer, limit
     if at_seat is none and seat != quote.quoter { result.answers[seat] == your_answer }
   }
 
-  // No rival is put into a trade unless its own estimate says that it pays.
-  claim every seat, at_seat in rivals {
-    if at_seat is some(rival) { pays(result.answers[seat], quote, rival.estimate()) }
-  }
-
   claim every seat, at_seat in rivals {
     if at_seat is some(rival) and seat != quote.quoter {
-      takes_clear_gain(result.answers[seat], quote, rival.estimate())
-        and keeps_margin(result.answers[seat], quote, rival.estimate(), rival.persona)
-        and backs_estimate(result.answers[seat], quote, rival.estimate(), limit)
+      is_right_answer(result.answers[seat], quote, rival.estimate(), rival.persona.margin, limit)
     }
   }
 

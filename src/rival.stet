@@ -71,46 +71,45 @@ pub fn Rival.quote(self) -> Quote {
   Quote { quoter: @seat, price }
 }
 
-// Says that whoever gave this answer expects to gain by it, or else didn't trade.
-pub spec fn pays(answer: Answer, quote: Quote, estimate: Price) -> Bool {
-  match answer {
-    :buy(_) => estimate.units > quote.price.units + 5
-    :sell(_) => estimate.units < quote.price.units - 5
-    :pass => true
+// No rival passes up more than this on a ticket.
+const clear_gain: Points = 0.2
+
+// The whole rule for a rival's answer. It works out the prices for itself, so that a slip in
+// `Quote.ask` or `Quote.bid` can't change the rule along with the code.
+pub spec fn is_right_answer(
+  answer: Answer,
+  quote: Quote,
+  estimate: Price,
+  margin: Points,
+  limit: Stake,
+) -> Bool {
+  ask = quote.price + 0.5
+  bid = quote.price - 0.5
+
+  // This is what a ticket promises in the trade that was made, or in the better one passed up.
+  gain = match answer {
+    :buy(_) => estimate - ask
+    :sell(_) => bid - estimate
+    :pass => max(estimate - ask, bid - estimate)
   }
-}
 
-// Says that whoever gave this answer didn't pass up a gain of more than a fifth of a point.
-pub spec fn takes_clear_gain(answer: Answer, quote: Quote, estimate: Price) -> Bool {
-  answer != :pass or (estimate.units - quote.price.units).abs() <= 7
-}
-
-// Says that this answer has a second or a third ticket just when the limit allows it, and the
-// estimate promises more than one or two points on each.
-pub spec fn backs_estimate(answer: Answer, quote: Quote, estimate: Price, limit: Stake) -> Bool {
-  tenths = (estimate.units - quote.price.units).abs() - 5
-  (answer.tickets() >= 2) == (limit >= 2 and tenths > 10)
-    and (answer.tickets() >= 3) == (limit >= 3 and tenths > 20)
-}
-
-// Says that whoever gave this answer traded just if the expected gain beat their margin.
-pub spec fn keeps_margin(answer: Answer, quote: Quote, estimate: Price, persona: Persona) -> Bool {
-  (answer != :pass) == ((estimate.units - quote.price.units).abs() - 5 > persona.margin.units)
+  // The margin decides whether it trades. But whatever the table of margins says, it never passes
+  // up a clear gain, and every trade pays.
+  if answer is :pass { return gain <= margin and gain <= clear_gain }
+  gain > margin
+    and gain > 0
+    and (answer.tickets() >= 2) == (limit >= 2 and gain > 1)
+    and (answer.tickets() >= 3) == (limit >= 3 and gain > 2)
 }
 
 pub fn Rival.answer(self, quote: Quote, limit: Stake) -> Answer {
   claim never panics
   claim terminates
-  claim pays(result, quote, @estimate())
-  claim backs_estimate(result, quote, @estimate(), limit)
-  claim keeps_margin(result, quote, @estimate(), @persona)
+  claim is_right_answer(result, quote, @estimate(), @persona.margin, limit)
 
   // Whatever it has heard, it never takes a trade that it knows can't gain.
   claim if result is :buy(_) { quote.ask() < points(@span.sum()) }
   claim if result is :sell(_) { quote.bid() > points(@belief.coins) }
-
-  // It isn't safe by never trading.
-  claim takes_clear_gain(result, quote, @estimate())
 
   estimate = @estimate()
   by_buying = estimate - quote.ask()
