@@ -42,23 +42,27 @@ pub fn Belief.see_bridge_hold(edit self, coins: Load) {
   @coins = coins
 }
 
-// Returns what a ticket is worth, to the nearest tenth, to someone who inspected `span` at `seat`.
-pub fn Belief.estimate(self, seat: Seat, span: Span) -> Price {
-  require span.sum() >= @coins
+// A listener's `doubt` is how far, in points, they expect others to stray from an honest estimate.
+pub type Doubt = Points where it > 0
+
+// Someone who follows the news, and the pleats that they inspected.
+pub data Listener { seat: Seat, span: Span, doubt: Doubt }
+
+// Returns what a ticket is worth to the listener, to the nearest tenth.
+pub fn Belief.estimate(self, listener: Listener) -> Price {
+  require listener.span.sum() >= @coins
   claim never panics
   claim terminates
 
   // It's no less than the coins that were held, and no more than one's own pleats could hold.
-  claim 10 * @coins <= result.units <= 10 * span.sum()
+  claim 10 * @coins <= result.units <= 10 * listener.span.sum()
 
-  load = @outlook(seat).expected_load(span) else panic("a span that's strong enough is possible")
+  load = @outlook(listener.seat).expected_load(listener.span)
+    else panic("a span that's strong enough is possible")
   proof rounds_above(load, @coins)
-  proof rounds_below(load, span.sum())
+  proof rounds_below(load, listener.span.sum())
   Points.units(Int((10.0 * load).round_half_even()))
 }
-
-// A listener's `doubt` is how far, in points, they expect others to stray from an honest estimate.
-pub type Doubt = Points where it > 0
 
 // Favors the spans whose owner would have thought that the quoted price was about right.
 pub fn Belief.hear_quote(edit self, quote: Quote, doubt: Doubt) {
@@ -86,9 +90,6 @@ pub fn Belief.hear_answers(edit self, turn: Turn, doubt: Doubt) {
     @reweigh(seat, outlooks[seat], worth => chance_of(answer, turn.quote, worth, doubt))
   }
 }
-
-// Someone who follows the news, and the pleats that they inspected.
-pub data Listener { seat: Seat, span: Span, doubt: Doubt }
 
 // Returns the turn as the listener takes it. By Bayes' rule alone, your larger trade can be weaker
 // news, since the spans that make you keenest needn't be the best ones beside the listener's own.
@@ -149,7 +150,7 @@ fn Belief.estimate_after(self, turn: Turn, listener: Listener) -> Price {
 
   var belief = self
   belief.hear_answers(turn, listener.doubt)
-  belief.estimate(listener.seat, listener.span)
+  belief.estimate(listener)
 }
 
 // Something that every bettor sees happen.

@@ -1,5 +1,8 @@
 import ./bridge { Bridge }
 
+// An estimate only asks for a listener's seat and pleats.
+pub fn listener_at(seat: Seat, span: Span) -> Listener { Listener { seat, span, doubt: 1 } }
+
 type ThreeSpans = [Span; 3]
 
 // Makes a belief in which each seat has one of three spans, with chances of 1/2, 1/3 and 1/6.
@@ -58,23 +61,23 @@ test "an estimate is rounded to the nearest tenth" (turn: Turn, seat: Seat, span
   var belief = Belief.new()
   belief.hear_answers(turn, 1)
   load = belief.outlook(seat).expected_load(span) else panic("every span holds three coins")
-  expect (F64(belief.estimate(seat, span).units) - 10.0 * load).abs() <= 0.5
+  expect (F64(belief.estimate(listener_at(seat, span)).units) - 10.0 * load).abs() <= 0.5
 }
 
 test "weak pleats lower an estimate, and cap it" {
   belief = Belief.new()
-  expect belief.estimate(1, [1, 1, 1]) == 3
-  expect belief.estimate(1, [2, 2, 2]) <= 6
-  expect belief.estimate(1, [2, 2, 2]) < belief.estimate(1, [5, 5, 5])
-  expect belief.estimate(1, [5, 5, 5]) < belief.estimate(1, [9, 9, 9])
+  expect belief.estimate(listener_at(1, [1, 1, 1])) == 3
+  expect belief.estimate(listener_at(1, [2, 2, 2])) <= 6
+  expect belief.estimate(listener_at(1, [2, 2, 2])) < belief.estimate(listener_at(1, [5, 5, 5]))
+  expect belief.estimate(listener_at(1, [5, 5, 5])) < belief.estimate(listener_at(1, [9, 9, 9]))
 }
 
 test "each coin that the bridge survives raises an estimate" {
   var belief = Belief.new()
   for coins in 4..=27 {
-    before = belief.estimate(2, [9, 9, 9])
+    before = belief.estimate(listener_at(2, [9, 9, 9]))
     belief.see_bridge_hold(coins)
-    expect belief.estimate(2, [9, 9, 9]) >= max(before, market.points(coins))
+    expect belief.estimate(listener_at(2, [9, 9, 9])) >= max(before, market.points(coins))
   }
 }
 
@@ -82,29 +85,29 @@ test "each coin that the bridge survives raises an estimate" {
 fn after_quote(price: Price, doubt: Doubt = 1) -> Price {
   var belief = Belief.new()
   belief.hear_quote(Quote { quoter: 0, price }, doubt)
-  belief.estimate(3, [9, 9, 9])
+  belief.estimate(listener_at(3, [9, 9, 9]))
 }
 
 test "a quote pulls the others' estimates toward it, and less so if they doubt it" {
-  unmoved = Belief.new().estimate(3, [9, 9, 9])
+  unmoved = Belief.new().estimate(listener_at(3, [9, 9, 9]))
   expect after_quote(5) < after_quote(5, doubt: 4) < unmoved < after_quote(11)
 }
 
 test "an absurd quote is ignored" {
-  expect (after_quote(27) - Belief.new().estimate(3, [9, 9, 9])).abs() <= 0.2
+  expect (after_quote(27) - Belief.new().estimate(listener_at(3, [9, 9, 9]))).abs() <= 0.2
 }
 
 test "nobody learns from their own quote" (price: Price, seat: Seat, span: Span) {
   var belief = Belief.new()
   belief.hear_quote(Quote { quoter: seat, price }, 1)
-  expect belief.estimate(seat, span) == Belief.new().estimate(seat, span)
+  expect belief.estimate(listener_at(seat, span)) == Belief.new().estimate(listener_at(seat, span))
 }
 
 fn after_answer(answer: Answer) -> Price {
   var belief = Belief.new()
   quote = Quote { quoter: 0, price: 8 }
   belief.hear_answers(Turn { quote, answers: [:pass, answer, :pass, :pass] }, 1)
-  belief.estimate(3, [9, 9, 9])
+  belief.estimate(listener_at(3, [9, 9, 9]))
 }
 
 test "a sale lowers the others' estimates, and a purchase raises them" {
@@ -180,7 +183,9 @@ test "whatever is said, an estimate stays between the coins held and one's own s
   }
 
   belief.see_bridge_hold(min(coins, span.sum()))
-  expect market.points(belief.coins) <= belief.estimate(seat, span) <= market.points(span.sum())
+  expect market.points(belief.coins)
+    <= belief.estimate(listener_at(seat, span))
+    <= market.points(span.sum())
 }
 
 test "a belief survives the longest game, with everyone lying all the way" {
@@ -195,7 +200,7 @@ test "a belief survives the longest game, with everyone lying all the way" {
       belief.hear_answers(Turn { quote, answers }, 0.1)
     }
 
-    expect belief.estimate(1, [9, 9, 9]) >= market.points(coins)
+    expect belief.estimate(listener_at(1, [9, 9, 9])) >= market.points(coins)
   }
 }
 
@@ -204,5 +209,6 @@ test "a listener who doubts everything learns nothing from a pass" {
   var belief = Belief.new()
   turn = Turn { quote: Quote { quoter: 0, price: 8 }, answers: [:pass; 4] }
   belief.hear_answers(turn, Points.units(Int.max_value()))
-  expect belief.estimate(3, [9, 9, 9]) == Belief.new().estimate(3, [9, 9, 9])
+  expect belief.estimate(listener_at(3, [9, 9, 9]))
+    == Belief.new().estimate(listener_at(3, [9, 9, 9]))
 }

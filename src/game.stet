@@ -53,7 +53,9 @@ pub type Game {
   // Each of the other seats has a rival, who was shown that seat's pleats.
   claim every seat, at_seat in @rivals {
     if at_seat is some(rival) {
-      seat != @your_seat and rival.seat == seat and rival.span == @bridge.span(seat)
+      seat != @your_seat
+        and rival.listener.seat == seat
+        and rival.listener.span == @bridge.span(seat)
     } else {
       seat == @your_seat
     }
@@ -138,7 +140,7 @@ spec fn rivals_answered_rightly(rivals: [Rival?; 4], turn: Turn, limit: Stake) -
   every seat, at_seat in rivals {
     if at_seat is some(rival) {
       heard = rival.heard + [News.quoted(turn.quote)]
-      estimate_from(heard, rival.persona, seat, rival.span) is some(estimate)
+      estimate_from(heard, rival.listener) is some(estimate)
         and (seat == turn.quote.quoter
           or is_right_answer(turn.answers[seat], turn.quote, estimate, rival.persona.margin, limit))
     }
@@ -301,8 +303,8 @@ pub fn larger_trade_is_no_weaker(game: Game, seat: Seat, answer: Answer, fewer: 
   prove smaller.news
     == earlier + [News.answered(turn.with_stake(game.your_seat, fewer), game.your_seat)]
   proof {
-    if belief.formed_by(earlier, one.listener()) is some(formed) {
-      belief.readings_keep_order(formed, one.listener(), turn, game.your_seat, fewer)
+    if belief.formed_by(earlier, one.listener) is some(formed) {
+      belief.readings_keep_order(formed, one.listener, turn, game.your_seat, fewer)
     }
   }
 
@@ -352,8 +354,7 @@ spec fn has_heard(was: Rival?, now: Rival?, news: News) -> Bool {
   now is some(later)
     and later.heard == earlier.heard + [news]
     and later.persona == earlier.persona
-    and later.seat == earlier.seat
-    and later.span == earlier.span
+    and later.listener == earlier.listener
     and later.coins_seen() == earlier.coins_seen()
 }
 

@@ -1,4 +1,4 @@
-import ./belief { Belief }
+import ./belief { Belief, listener_at }
 
 // What the player does on a turn: the price if it's their quote, and otherwise the answer.
 data Move { price: Price, answer: Answer }
@@ -117,7 +117,7 @@ test "a rival that has just been dealt goes by its own pleats alone" (seed: Int)
   game = deal(seed)
   for seat, at_seat in game.rivals {
     rival = at_seat else continue
-    expect rival.estimate() == Belief.new().estimate(seat, game.bridge.span(seat))
+    expect rival.estimate() == Belief.new().estimate(listener_at(seat, game.bridge.span(seat)))
   }
 }
 
@@ -219,7 +219,7 @@ test "a round of trading brings every rival nearer to the truth than its pleats 
     truth = market.points(game.bridge.breaking_load())
     for _ in 0..4 {
       _ = if game.stage is :your_quote {
-        game.quote(Belief.new().estimate(game.your_seat, game.your_span()))
+        game.quote(Belief.new().estimate(listener_at(game.your_seat, game.your_span())))
       } else {
         game.answer(:pass)
       }
@@ -228,9 +228,9 @@ test "a round of trading brings every rival nearer to the truth than its pleats 
     for at_seat in game.rivals {
       rival = at_seat else continue
       errors[Int(rival.persona)] += (rival.estimate() - truth).units.pow(2)
-      errors_alone[Int(rival.persona)] += (
-        Belief.new().estimate(rival.seat, rival.span) - truth
-      ).units.pow(2)
+      errors_alone[Int(rival.persona)] += (Belief.new().estimate(rival.listener) - truth).units.pow(
+        2
+      )
     }
   }
 
@@ -254,10 +254,10 @@ test "the seating and Bram's bluff say nothing about any pleat, or about the bre
     game = deal(seed)
     bram = game.rivals.filter_map(at_seat => at_seat).first_where(rival => rival.persona == :bram)
       else panic("Bram has a seat")
-    var seen: List<(Text, Bool)> = [("you", game.your_seat < 2), ("Bram", bram.seat < 2)]
+    var seen: List<(Text, Bool)> = [("you", game.your_seat < 2), ("Bram", bram.listener.seat < 2)]
 
     // With weaker pleats, he has no room to bluff both ways.
-    if bram.span.sum() >= 12 { seen.push(("bluff", bram.quote().price > bram.estimate())) }
+    if bram.listener.span.sum() >= 12 { seen.push(("bluff", bram.quote().price > bram.estimate())) }
     secrets = game.bridge.pleats.map(pleat => Int(pleat)) + [game.bridge.breaking_load()]
     for (what, is_heads) in seen {
       for which, value in secrets {

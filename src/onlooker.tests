@@ -2,7 +2,7 @@
 import random
 import server/scenarios
 import ./audit { audit }
-import ./belief { Belief }
+import ./belief { Belief, listener_at }
 import ./bridge { Bridge, Load, Seat, Span }
 import ./main { output_of, with_tool }
 import ./market { Answer, Points, Price, Stake }
@@ -69,7 +69,7 @@ fn Onlooker.see_screen(edit self, coins: Load) {
 
   var belief = Belief.new()
   belief.see_bridge_hold(coins)
-  worth = belief.estimate(@you, @span)
+  worth = belief.estimate(listener_at(@you, @span))
   @see(["", "Going by your pleats and the coins alone, a ticket is worth about {worth}."])
 
   tickets = @tickets[@you]

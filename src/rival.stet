@@ -14,30 +14,25 @@ pub table Persona | title: Str | doubt: Doubt | bluff: Points | margin: Points {
 
 pub type Rival {
   pub readonly persona: Persona,
-  pub readonly seat: Seat,
-  pub readonly span: Span,
+  pub readonly listener: Listener,
   bluff_seed: u64,
   belief: Belief,
   pub readonly heard: ProofOnly<List<News>> = proof_only([]),
 }
   // It believes just what follows from all that it has heard, and from its own pleats.
-  claim formed_by(@heard, @listener()) is some(formed) and identical(formed, @belief)
+  claim formed_by(@heard, @listener) is some(formed) and identical(formed, @belief)
 
   // It keeps the persona, the seat and the pleats that it was dealt.
-  claim every method {
-    @persona == old @persona and @seat == old @seat and @span == old @span
-  }
+  claim every method { @persona == old @persona and @listener == old @listener }
+  claim @listener.doubt == @persona.doubt
 
   // It's never told that the bridge held more than its own pleats can, so it always has an
   // estimate.
-  claim @belief.coins <= @span.sum()
+  claim @belief.coins <= @listener.span.sum()
 
 pub fn Rival.new(persona: Persona, seat: Seat, span: Span, bluff_seed: u64) -> Rival {
-  Rival { persona, seat, span, bluff_seed, belief: Belief.new() }
-}
-
-pub fn Rival.listener(self) -> Listener {
-  Listener { seat: @seat, span: @span, doubt: @persona.doubt }
+  listener = Listener { seat, span, doubt: persona.doubt }
+  Rival { persona, listener, bluff_seed, belief: Belief.new() }
 }
 
 pub spec fn Rival.coins_seen(self) -> Load { @belief.coins }
@@ -45,16 +40,16 @@ pub spec fn Rival.coins_seen(self) -> Load { @belief.coins }
 pub fn Rival.estimate(self) -> Price {
   claim never panics
   claim terminates
-  claim result == estimate_from(@heard, @persona, @seat, @span)
+  claim result == estimate_from(@heard, @listener)
 
-  @belief.estimate(@seat, @span)
+  @belief.estimate(@listener)
 }
 
 // The estimate that follows from the news and one span of pleats, or none if they don't fit
 // together.
-pub spec fn estimate_from(news: [News], persona: Persona, seat: Seat, span: Span) -> Price? {
-  formed = try formed_by(news, Listener { seat, span, doubt: persona.doubt })
-  if formed.coins <= span.sum() { formed.estimate(seat, span) } else { none }
+pub spec fn estimate_from(news: [News], listener: Listener) -> Price? {
+  formed = try formed_by(news, listener)
+  if formed.coins <= listener.span.sum() { formed.estimate(listener) } else { none }
 }
 
 pub fn Rival.quote(self) -> Quote {
@@ -62,13 +57,13 @@ pub fn Rival.quote(self) -> Quote {
   claim terminates
 
   // Even a bluff is a price that the ticket could still pay, for all that the rival knows.
-  claim points(@belief.coins) <= result.price <= points(@span.sum())
-  claim result.quoter == @seat
+  claim points(@belief.coins) <= result.price <= points(@listener.span.sum())
+  claim result.quoter == @listener.seat
 
   var rng = random.stream(@bluff_seed, @belief.coins)
   bluff = Points.units(rng.between(-@persona.bluff.units, @persona.bluff.units))
-  price = (@estimate() + bluff).clamp(points(@belief.coins), points(@span.sum()))
-  Quote { quoter: @seat, price }
+  price = (@estimate() + bluff).clamp(points(@belief.coins), points(@listener.span.sum()))
+  Quote { quoter: @listener.seat, price }
 }
 
 // No rival passes up more than this on a ticket.
@@ -108,7 +103,7 @@ pub fn Rival.answer(self, quote: Quote, limit: Stake) -> Answer {
   claim is_right_answer(result, quote, @estimate(), @persona.margin, limit)
 
   // Whatever it has heard, it never takes a trade that it knows can't gain.
-  claim if result is :buy(_) { quote.ask() < points(@span.sum()) }
+  claim if result is :buy(_) { quote.ask() < points(@listener.span.sum()) }
   claim if result is :sell(_) { quote.bid() > points(@belief.coins) }
 
   estimate = @estimate()
@@ -128,7 +123,7 @@ pub fn Rival.hear_quote(edit self, quote: Quote) {
   claim terminates
   claim @heard == old @heard + [News.quoted(quote)]
 
-  @belief.hear_quote(quote, @persona.doubt)
+  @belief.hear_quote(quote, @listener.doubt)
   @heard = proof_only(@heard + [News.quoted(quote)])
 }
 
@@ -137,12 +132,12 @@ pub fn Rival.hear_answers(edit self, turn: Turn, your_seat: Seat) {
   claim terminates
   claim @heard == old @heard + [News.answered(turn, your_seat)]
 
-  @belief.hear_answers(@belief.reading_of(turn, your_seat, @listener()), @persona.doubt)
+  @belief.hear_answers(@belief.reading_of(turn, your_seat, @listener), @listener.doubt)
   @heard = proof_only(@heard + [News.answered(turn, your_seat)])
 }
 
 pub fn Rival.see_bridge_hold(edit self, coins: Load) {
-  proved require coins <= @span.sum()
+  proved require coins <= @listener.span.sum()
   claim never panics
   claim terminates
   claim @heard == old @heard + [News.held(coins)]

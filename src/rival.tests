@@ -1,3 +1,5 @@
+import ./belief { listener_at }
+
 test "a rival buys below its estimate, sells above it, and passes when it would break even" {
   rival = Rival(:ada, 1, [5, 5, 5], 0)
   offsets: List<Points> = [-0.6, -0.5, 0, 0.5, 0.6]
@@ -89,7 +91,7 @@ test "a rival takes your answer as the best number of tickets, and the largest o
   for turn in talk {
     rival.hear_quote(turn.quote)
     beliefs = beliefs_by_number(rival, turn, your_seat)
-    estimates = beliefs.map(belief => belief.estimate(2, span))
+    estimates = beliefs.map(belief => belief.estimate(listener_at(2, span)))
     best = if turn.answers[your_seat] is :buy(_) { estimates.max() } else { estimates.min() }
     at = estimates.find_last_where(estimate => estimate == best) else panic("one of them is best")
     rival.hear_answers(turn, your_seat)
@@ -146,5 +148,8 @@ test "Ada is swayed most by a low quote and the sales that follow, and Cleo leas
     rival.estimate()
   })
 
-  expect estimates[0] < estimates[1] < estimates[2] < Belief.new().estimate(3, [9, 9, 9])
+  expect estimates[0]
+    < estimates[1]
+    < estimates[2]
+    < Belief.new().estimate(listener_at(3, [9, 9, 9]))
 }
