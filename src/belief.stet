@@ -46,7 +46,12 @@ pub fn Belief.see_bridge_hold(edit self, coins: Load) {
 pub type Doubt = Points where it > 0
 
 // Someone who follows the news, and the pleats that they inspected.
-pub data Listener { seat: Seat, span: Span, doubt: Doubt }
+pub data Listener {
+  seat: Seat,
+  span: Span,
+  doubt: Doubt,
+  your_seat: Seat,  // the player's, since only the player's trade may be read as a smaller one
+}
 
 // Returns what a ticket is worth to the listener, to the nearest tenth.
 pub fn Belief.estimate(self, listener: Listener) -> Price {
@@ -95,30 +100,35 @@ pub fn Belief.hear_answers(edit self, turn: Turn, doubt: Doubt) {
 // news, since the spans that make you keenest needn't be the best ones beside the listener's own.
 // So your answer counts as the number of tickets, up to yours, that moves the estimate furthest
 // your way. Of equally good numbers, it counts as the largest.
-pub fn Belief.reading_of(self, turn: Turn, your_seat: Seat, listener: Listener) -> Turn {
+pub fn Belief.reading_of(self, turn: Turn, listener: Listener) -> Turn {
   require listener.span.sum() >= @coins
   claim never panics
   claim terminates
-  claim is_cut_from(result, turn, your_seat)
-  claim every stake in 1..=turn.answers[your_seat].tickets() {
+  claim is_cut_from(result, turn, listener.your_seat)
+  claim every stake in 1..=turn.answers[listener.your_seat].tickets() {
     is_no_weaker(
-      turn.answers[your_seat],
+      turn.answers[listener.your_seat],
       @estimate_after(result, listener),
-      @estimate_after(turn.with_stake(your_seat, stake), listener),
+      @estimate_after(turn.with_stake(listener.your_seat, stake), listener),
     )
   }
 
-  yours = turn.answers[your_seat]
+  yours = turn.answers[listener.your_seat]
   if yours.tickets() <= 1 { return turn }
 
   var reading = turn, best = @estimate_after(turn, listener)
   for stake in reverse 1..yours.tickets() {
-    invariant is_cut_from(reading, turn, your_seat) and best == @estimate_after(reading, listener)
+    invariant is_cut_from(reading, turn, listener.your_seat)
+      and best == @estimate_after(reading, listener)
     invariant every tried in stake..=yours.tickets() {
-      is_no_weaker(yours, best, @estimate_after(turn.with_stake(your_seat, tried), listener))
+      is_no_weaker(
+        yours,
+        best,
+        @estimate_after(turn.with_stake(listener.your_seat, tried), listener),
+      )
     }
 
-    smaller = turn.with_stake(your_seat, stake)
+    smaller = turn.with_stake(listener.your_seat, stake)
     estimate = @estimate_after(smaller, listener)
     is_better = if yours is :buy(_) { estimate > best } else { estimate < best }
     if is_better {
@@ -154,7 +164,7 @@ fn Belief.estimate_after(self, turn: Turn, listener: Listener) -> Price {
 }
 
 // Something that every bettor sees happen.
-pub type News = quoted(Quote) | answered(Turn, your_seat: Seat) | held(Load)
+pub type News = quoted(Quote) | answered(Turn) | held(Load)
 
 // The belief of someone who has taken in this news, in order, and nothing else.
 pub spec fn formed_by(news: [News], listener: Listener) -> Belief? {
@@ -173,9 +183,7 @@ fn Belief.after(self, news: News, listener: Listener) -> Belief? {
   var belief = self
   match news {
     :quoted(quote) => belief.hear_quote(quote, listener.doubt)
-    :answered(turn, your_seat) => {
-      belief.hear_answers(@reading_of(turn, your_seat, listener), listener.doubt)
-    }
+    :answered(turn) => belief.hear_answers(@reading_of(turn, listener), listener.doubt)
     :held(coins) => belief.see_bridge_hold(coins)
   }
 

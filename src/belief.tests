@@ -1,7 +1,9 @@
 import ./bridge { Bridge }
 
 // An estimate only asks for a listener's seat and pleats.
-pub fn listener_at(seat: Seat, span: Span) -> Listener { Listener { seat, span, doubt: 1 } }
+pub fn listener_at(seat: Seat, span: Span) -> Listener {
+  Listener { seat, span, doubt: 1, your_seat: seat }
+}
 
 type ThreeSpans = [Span; 3]
 

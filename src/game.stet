@@ -50,12 +50,13 @@ pub type Game {
   // The bridge never holds more than its breaking load.
   claim @coins <= @bridge.breaking_load()
 
-  // Each of the other seats has a rival, who was shown that seat's pleats.
+  // Each of the other seats has a rival, who was shown that seat's pleats and knows where you sit.
   claim every seat, at_seat in @rivals {
     if at_seat is some(rival) {
       seat != @your_seat
         and rival.listener.seat == seat
         and rival.listener.span == @bridge.span(seat)
+        and rival.listener.your_seat == @your_seat
     } else {
       seat == @your_seat
     }
@@ -131,9 +132,7 @@ pub spec fn looks_the_same(a: Game, b: Game) -> Bool {
     and every seat in 0..4 { a.rivals[seat]?.persona == b.rivals[seat]?.persona }
 }
 
-spec fn news_of(turn: Turn, your_seat: Seat) -> [News] {
-  [News.quoted(turn.quote), News.answered(turn, your_seat)]
-}
+spec fn news_of(turn: Turn) -> [News] { [News.quoted(turn.quote), News.answered(turn)] }
 
 // Says that each rival answered by the rule, on its own estimate once it had heard the quote.
 spec fn rivals_answered_rightly(rivals: [Rival?; 4], turn: Turn, limit: Stake) -> Bool {
@@ -224,7 +223,7 @@ pub fn Game.new(
   var rivals: [Rival?; 4] = [none, none, none, none], rng = random.new(bluff_seed)
   for at, persona in personas {
     seat = if at < your_seat { at } else { at + 1 }
-    rivals[seat] = Rival(persona, seat, folded.span(seat), rng.next())
+    rivals[seat] = Rival(persona, seat, folded.span(seat), your_seat, rng.next())
   }
 
   stage = turn_of(0, rivals)
@@ -264,7 +263,7 @@ pub fn Game.quote(edit self, price: Price) -> Turn {
   claim is_recorded(old @ledger, @ledger, result)
   claim rivals_answered_rightly(old @rivals, result, @limit)
   claim every given in result.answers { given.tickets() <= @limit }
-  claim @news == old @news + news_of(result, @your_seat)
+  claim @news == old @news + news_of(result)
   claim @turns_this_round() == old @turns_this_round() + 1
 
   @trade(Quote { quoter: @your_seat, price }, your_answer: :pass)
@@ -279,7 +278,7 @@ pub fn Game.answer(edit self, answer: Answer) -> Turn {
   claim is_recorded(old @ledger, @ledger, result)
   claim rivals_answered_rightly(old @rivals, result, @limit)
   claim every given in result.answers { given.tickets() <= @limit }
-  claim @news == old @news + news_of(result, @your_seat)
+  claim @news == old @news + news_of(result)
   claim @turns_this_round() == old @turns_this_round() + 1
 
   :your_answer(quote) = @stage else panic("the caller checked the stage")
@@ -300,11 +299,10 @@ pub fn larger_trade_is_no_weaker(game: Game, seat: Seat, answer: Answer, fewer: 
 
   // The rivals answer the same in both games, so the news differs only in your number of tickets.
   spec earlier = game.news + [News.quoted(turn.quote)]
-  prove smaller.news
-    == earlier + [News.answered(turn.with_stake(game.your_seat, fewer), game.your_seat)]
+  prove smaller.news == earlier + [News.answered(turn.with_stake(game.your_seat, fewer))]
   proof {
     if belief.formed_by(earlier, one.listener) is some(formed) {
-      belief.readings_keep_order(formed, one.listener, turn, game.your_seat, fewer)
+      belief.readings_keep_order(formed, one.listener, turn, fewer)
     }
   }
 
@@ -324,7 +322,7 @@ fn Game.trade(edit self, quote: Quote, your_answer: Answer) -> Turn {
   claim is_recorded(old @ledger, @ledger, result)
   claim rivals_answered_rightly(old @rivals, result, @limit)
   claim every given in result.answers { given.tickets() <= @limit }
-  claim @news == old @news + news_of(result, @your_seat)
+  claim @news == old @news + news_of(result)
   claim @turns_this_round() == old @turns_this_round() + 1
 
   // The answers go into the accounts as they were given.
@@ -338,8 +336,8 @@ fn Game.trade(edit self, quote: Quote, your_answer: Answer) -> Turn {
   turn = collect_answers(@rivals, quote, your_answer, @limit)
   @ledger.record(turn)
   proof market.grows_slowly(old @ledger, @ledger, turn, old @diary.size)
-  tell_answers(edit @rivals, turn, @your_seat)
-  @news = proof_only(@news + news_of(turn, @your_seat))
+  tell_answers(edit @rivals, turn)
+  @news = proof_only(@news + news_of(turn))
   @stage = if quote.quoter < 3 { turn_of(quote.quoter + 1, @rivals) } else { :round_over }
   turn
 }
@@ -368,13 +366,13 @@ fn tell_quote(edit rivals: [Rival?; 4], quote: Quote) {
   }
 }
 
-fn tell_answers(edit rivals: [Rival?; 4], turn: Turn, your_seat: Seat) {
+fn tell_answers(edit rivals: [Rival?; 4], turn: Turn) {
   claim never panics
   claim terminates
-  claim have_heard(old rivals, rivals, :answered(turn, your_seat))
+  claim have_heard(old rivals, rivals, :answered(turn))
 
   for edit at_seat in rivals {
-    if edit at_seat is some(rival) { rival.hear_answers(turn, your_seat) }
+    if edit at_seat is some(rival) { rival.hear_answers(turn) }
   }
 }
 

@@ -95,7 +95,7 @@ test "a rival in another room, with only its pleats and the public record, acts 
   seat = [0, 1, 2, 3].filter(other => other != your_seat)[which]
   var rng = random.new(bluff_seed)
   seeds = [rng.next(), rng.next(), rng.next()]
-  var rival = Rival(personas[which], seat, folded.span(seat), seeds[which])
+  var rival = Rival(personas[which], seat, folded.span(seat), your_seat, seeds[which])
   (rounds, collapse) = play(Game(folded, your_seat, personas, bluff_seed, limit), moves)
   for round, turns in rounds {
     rival.see_bridge_hold(3 + round)
@@ -108,7 +108,7 @@ test "a rival in another room, with only its pleats and the public record, acts 
 
       rival.hear_quote(turn.quote)
       if turn.quote.quoter != seat { expect turn.answers[seat] == rival.answer(turn.quote, limit) }
-      rival.hear_answers(turn, your_seat)
+      rival.hear_answers(turn)
     }
   }
 }

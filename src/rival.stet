@@ -30,8 +30,14 @@ pub type Rival {
   // estimate.
   claim @belief.coins <= @listener.span.sum()
 
-pub fn Rival.new(persona: Persona, seat: Seat, span: Span, bluff_seed: u64) -> Rival {
-  listener = Listener { seat, span, doubt: persona.doubt }
+pub fn Rival.new(
+  persona: Persona,
+  seat: Seat,
+  span: Span,
+  your_seat: Seat,
+  bluff_seed: u64,
+) -> Rival {
+  listener = Listener { seat, span, doubt: persona.doubt, your_seat }
   Rival { persona, listener, bluff_seed, belief: Belief.new() }
 }
 
@@ -127,13 +133,13 @@ pub fn Rival.hear_quote(edit self, quote: Quote) {
   @heard = proof_only(@heard + [News.quoted(quote)])
 }
 
-pub fn Rival.hear_answers(edit self, turn: Turn, your_seat: Seat) {
+pub fn Rival.hear_answers(edit self, turn: Turn) {
   claim never panics
   claim terminates
-  claim @heard == old @heard + [News.answered(turn, your_seat)]
+  claim @heard == old @heard + [News.answered(turn)]
 
-  @belief.hear_answers(@belief.reading_of(turn, your_seat, @listener), @listener.doubt)
-  @heard = proof_only(@heard + [News.answered(turn, your_seat)])
+  @belief.hear_answers(@belief.reading_of(turn, @listener), @listener.doubt)
+  @heard = proof_only(@heard + [News.answered(turn)])
 }
 
 pub fn Rival.see_bridge_hold(edit self, coins: Load) {

@@ -1,7 +1,7 @@
 import ./belief { listener_at }
 
 test "a rival buys below its estimate, sells above it, and passes when it would break even" {
-  rival = Rival(:ada, 1, [5, 5, 5], 0)
+  rival = Rival(:ada, 1, [5, 5, 5], your_seat: 0, bluff_seed: 0)
   offsets: List<Points> = [-0.6, -0.5, 0, 0.5, 0.6]
   answers = offsets.map(offset => {
     rival.answer(Quote { quoter: 0, price: rival.estimate() + offset }, limit: 1)
@@ -11,7 +11,7 @@ test "a rival buys below its estimate, sells above it, and passes when it would 
 }
 
 test "a rival takes 2 tickets for more than 1.0 each and 3 for more than 2.0, up to the limit" {
-  rival = Rival(each(Persona.all), 1, [5, 5, 5], 0)
+  rival = Rival(each(Persona.all), 1, [5, 5, 5], your_seat: 0, bluff_seed: 0)
   limit = each(1..=3)
   cases: List<(Points, Stake)> = [(0.3, 1), (1.0, 1), (1.1, 2), (2.0, 2), (2.1, 3), (5, 3)]
   for (gain, wanted) in cases {
@@ -30,10 +30,10 @@ test "no talk gets a rival to accept a trade that it knows will lose" (
   quote: Quote,
   limit: Stake,
 ) {
-  var rival = Rival(persona, 2, span, 0)
+  var rival = Rival(persona, 2, span, your_seat: 0, bluff_seed: 0)
   for turn in talk {
     rival.hear_quote(turn.quote)
-    rival.hear_answers(turn, your_seat: 0)
+    rival.hear_answers(turn)
   }
 
   held = min(coins, span.sum())
@@ -53,10 +53,11 @@ test "a rival takes in every quote, trade and coin, with its own degree of doubt
   turn: Turn,
   coins: Load,
 ) {
-  var rival = Rival(persona, seat, [9, 9, 9], 0), belief = Belief.new()
+  var rival = Rival(persona, seat, [9, 9, 9], your_seat: turn.quote.quoter, bluff_seed: 0)
+  var belief = Belief.new()
   rival.hear_quote(turn.quote)
   belief.hear_quote(turn.quote, persona.doubt)
-  rival.hear_answers(turn, your_seat: turn.quote.quoter)
+  rival.hear_answers(turn)
   belief.hear_answers(turn, persona.doubt)
   rival.see_bridge_hold(coins)
   belief.see_bridge_hold(coins)
@@ -85,29 +86,29 @@ test "a rival takes your answer as the best number of tickets, and the largest o
   talk: [Turn; 3],
   coins: Load,
 ) {
-  var rival = Rival(persona, 2, span, 0)
-  rival.see_bridge_hold(min(coins, span.sum()))
   your_seat = each(0, 1, 3)
+  var rival = Rival(persona, 2, span, your_seat, bluff_seed: 0)
+  rival.see_bridge_hold(min(coins, span.sum()))
   for turn in talk {
     rival.hear_quote(turn.quote)
     beliefs = beliefs_by_number(rival, turn, your_seat)
     estimates = beliefs.map(belief => belief.estimate(listener_at(2, span)))
     best = if turn.answers[your_seat] is :buy(_) { estimates.max() } else { estimates.min() }
     at = estimates.find_last_where(estimate => estimate == best) else panic("one of them is best")
-    rival.hear_answers(turn, your_seat)
+    rival.hear_answers(turn)
     expect rival.belief == beliefs[at]
   }
 }
 
 test "Ada and Cleo quote their estimates" (seat: Seat, span: Span, seed: u64) {
-  rival = Rival(each(Persona.ada, Persona.cleo), seat, span, seed)
+  rival = Rival(each(Persona.ada, Persona.cleo), seat, span, your_seat: 3 - seat, bluff_seed: seed)
   expect rival.quote() == Quote { quoter: seat, price: rival.estimate() }
 }
 
 test "Bram bluffs both ways" {
   var bluffs = List<Points>()
   for seed in 0..200 {
-    rival = Rival(:bram, 0, [6, 6, 6], u64(seed))
+    rival = Rival(:bram, 0, [6, 6, 6], your_seat: 1, bluff_seed: u64(seed))
     bluffs.push(rival.quote().price - rival.estimate())
   }
 
@@ -116,7 +117,8 @@ test "Bram bluffs both ways" {
 }
 
 test "Bram doesn't keep to one bluff, which you could learn to allow for" {
-  var rival = Rival(:bram, 0, [9, 9, 9], u64(each(0..20))), bluffs = Set<Int>()
+  var rival = Rival(:bram, 0, [9, 9, 9], your_seat: 1, bluff_seed: u64(each(0..20)))
+  var bluffs = Set<Int>()
   for coins in 3..=12 {
     rival.see_bridge_hold(coins)
     bluffs.add((rival.quote().price - rival.estimate()).units)
@@ -126,7 +128,7 @@ test "Bram doesn't keep to one bluff, which you could learn to allow for" {
 }
 
 test "Cleo only trades for a gain of more than 0.2" {
-  rival = Rival(:cleo, 1, [5, 5, 5], 0)
+  rival = Rival(:cleo, 1, [5, 5, 5], your_seat: 0, bluff_seed: 0)
   offsets: List<Points> = [-0.8, -0.7, 0.7, 0.8]
   answers = offsets.map(offset => {
     rival.answer(Quote { quoter: 0, price: rival.estimate() + offset }, limit: 1)
@@ -142,9 +144,9 @@ test "Ada is swayed most by a low quote and the sales that follow, and Cleo leas
   }
 
   estimates = [Persona.ada, Persona.bram, Persona.cleo].map(persona => {
-    var rival = Rival(persona, 3, [9, 9, 9], 0)
+    var rival = Rival(persona, 3, [9, 9, 9], your_seat: 1, bluff_seed: 0)
     rival.hear_quote(turn.quote)
-    rival.hear_answers(turn, your_seat: 1)
+    rival.hear_answers(turn)
     rival.estimate()
   })
 

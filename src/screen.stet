@@ -103,7 +103,7 @@ fn worth_alone(game: Game) -> Price {
 
 // The hint hears no quote or answer, so the doubt makes no difference.
 fn you_as_listener(game: Game) -> Listener {
-  Listener { seat: game.your_seat, span: game.your_span(), doubt: 1 }
+  Listener { seat: game.your_seat, span: game.your_span(), doubt: 1, your_seat: game.your_seat }
 }
 
 fn your_stake(game: Game) -> List<Text> {
