@@ -1,11 +1,12 @@
 // The order of play. A game keeps its bridge and its rivals private, so the code that talks to the
 // player can't show a hidden pleat until the collapse hands them over.
 import random
-import ./belief { News }
+import ./belief
 import ./bridge { Bridge, Load, Seat, Span, min_load }
 import ./market { Answer, Ledger, Points, Price, Quote, Stake, Turn, is_recorded, max_stake }
+import ./news { News, estimate_from, has_held_a_coin, last_quoted, news_of, opening_prices }
 import ./pot { Ante, Pot, is_paid }
-import ./rival { Persona, Rival, estimate_from, is_right_answer }
+import ./rival { Persona, Rival, is_right_answer }
 
 // A rival, or none for you.
 pub type Bettor = Persona?
@@ -99,24 +100,6 @@ pub spec fn Game.turns_this_round(self) -> Int {
   }
 }
 
-pub spec fn last_quoted(news: [News], seat: Int) -> Price? {
-  latest = try news.last()
-  if latest is :quoted(quote) and quote.quoter == seat { return quote.price }
-  last_quoted(news[..news.size - 1], seat)
-}
-
-pub spec fn opening_prices(news: [News]) -> [Price] {
-  latest = news.last() else return []
-  earlier = news[..news.size - 1]
-  if latest is :quoted(quote) and not has_held_a_coin(earlier) {
-    opening_prices(earlier) + [quote.price]
-  } else {
-    opening_prices(earlier)
-  }
-}
-
-spec fn has_held_a_coin(news: [News]) -> Bool { news.any(item => item is :held(_)) }
-
 spec fn last_in(diary: [Entry], seat: Int) -> Price? {
   diary.last_where(entry => entry.quote.quoter == seat)?.quote.price
 }
@@ -131,8 +114,6 @@ pub spec fn looks_the_same(a: Game, b: Game) -> Bool {
     and a.news == b.news
     and every seat in 0..4 { a.rivals[seat]?.persona == b.rivals[seat]?.persona }
 }
-
-spec fn news_of(turn: Turn) -> [News] { [News.quoted(turn.quote), News.answered(turn)] }
 
 // Says that each rival answered by the rule, on its own estimate once it had heard the quote.
 spec fn rivals_answered_rightly(rivals: [Rival?; 4], turn: Turn, limit: Stake) -> Bool {
@@ -301,7 +282,7 @@ pub fn larger_trade_is_no_weaker(game: Game, seat: Seat, answer: Answer, fewer: 
   spec earlier = game.news + [News.quoted(turn.quote)]
   prove smaller.news == earlier + [News.answered(turn.with_stake(game.your_seat, fewer))]
   proof {
-    if belief.formed_by(earlier, one.listener) is some(formed) {
+    if news.formed_by(earlier, one.listener) is some(formed) {
       belief.readings_keep_order(formed, one.listener, turn, fewer)
     }
   }

@@ -1,8 +1,9 @@
 // A computer bettor. It's told its own span and what happens in public, and never the bridge.
 import random
-import ./belief { Belief, Doubt, Listener, News, formed_by }
+import ./belief { Belief, Doubt, Listener }
 import ./bridge { Load, Seat, Span }
 import ./market { Answer, Points, Price, Quote, Stake, Turn, points }
+import ./news { News, estimate_from, formed_by }
 
 // `bluff` is the furthest that its quote strays from its estimate, and `margin` is the gain that a
 // trade has to beat.
@@ -49,13 +50,6 @@ pub fn Rival.estimate(self) -> Price {
   claim result == estimate_from(@heard, @listener)
 
   @belief.estimate(@listener)
-}
-
-// The estimate that follows from the news and one span of pleats, or none if they don't fit
-// together.
-pub spec fn estimate_from(news: [News], listener: Listener) -> Price? {
-  formed = try formed_by(news, listener)
-  if formed.coins <= listener.span.sum() { formed.estimate(listener) } else { none }
 }
 
 pub fn Rival.quote(self) -> Quote {
