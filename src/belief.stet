@@ -102,8 +102,11 @@ type Worth = F64 where F64(min_load) <= it <= F64(max_load + 1)
 
 type Chance = F64 where least_chance <= it <= 1.0
 
-// This has room for the cube of a chance.
-type Likelihood = F64 where 1e-28 <= it <= 1.0
+// A trade of three tickets cubes a chance, so this is `least_chance` cubed, with a factor of ten to
+// spare for rounding.
+const least_likelihood = 1e-28
+
+type Likelihood = F64 where least_likelihood <= it <= 1.0
 
 fn chance_of(answer: Answer, quote: Quote, worth: Worth, doubt: Doubt) -> Likelihood {
   claim never panics
@@ -146,6 +149,10 @@ fn to_float(points: Points) -> F64 { F64(points.units) / 10.0 }
 // still a possible bridge to estimate from.
 const least_chance = 1e-9
 
+// The least that's left of a possible span's chance once it has been weighed. It's `least_chance`
+// times `least_likelihood`, again with a factor of ten to spare.
+const least_weighed = 1e-38
+
 // Applies Bayes' rule. `likelihood` says how well an act fits an actor with that estimate.
 fn Belief.reweigh(edit self, seat: Seat, outlook: Outlook, likelihood: fn(Worth) -> Likelihood) {
   claim never panics
@@ -156,7 +163,7 @@ fn Belief.reweigh(edit self, seat: Seat, outlook: Outlook, likelihood: fn(Worth)
   for at, span in all_spans {
     invariant every i in 0..at { 0.0 <= chances[i] <= 1.0 }
     invariant every i in at..span_count { least_chance <= chances[i] <= 1.0 }
-    invariant if at == span_count { chances[span_count - 1] >= 1e-38 }
+    invariant if at == span_count { chances[span_count - 1] >= least_weighed }
 
     proof strong_spans_are_last(9, 9)
     chances[at] *= if outlook.expected_load(span) is some(worth) { likelihood(worth) } else { 0.0 }
@@ -167,7 +174,8 @@ fn Belief.reweigh(edit self, seat: Seat, outlook: Outlook, likelihood: fn(Worth)
 
 fn normalize(edit chances: Chances) {
   // The last span is the strongest, so it's always possible, and there's something to divide by.
-  proved require chances[span_count - 1] >= 1e-38, every chance in chances { 0.0 <= chance <= 1.0 }
+  proved require chances[span_count - 1] >= least_weighed,
+    every chance in chances { 0.0 <= chance <= 1.0 }
   claim rules_nothing_out(chances)
 
   total = chances.sum()

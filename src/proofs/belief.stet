@@ -157,9 +157,13 @@ proof fn carried_keeps(
   }
 }
 
+// Where the span [9, b, c] is in `all_spans`. That counts up like an odometer, so each of the 8
+// weaker first pleats has had its 9 * 9 spans before it.
+spec fn place_of_strong_span(b: Int, c: Int) -> Int { 8 * 9 * 9 + 9 * (b - 1) + c - 1 }
+
 proof fn strong_spans_are_last(b: Int, c: Int) {
   require 1 <= b <= 9, 1 <= c <= 9
-  claim all_spans[648 + 9 * (b - 1) + c - 1] == [9, b, c]
+  claim all_spans[place_of_strong_span(b, c)] == [9, b, c]
 }
 
 proof fn pleat_keeps(pairs: Pairs, coins: Load, b: Int, c: Int) {
@@ -168,7 +172,7 @@ proof fn pleat_keeps(pairs: Pairs, coins: Load, b: Int, c: Int) {
 
   strong_spans_are_last(b, c)
   if 9 + b + c >= coins {
-    carried_keeps(pairs, ones, coins, :left, 648 + 9 * (b - 1) + c - 1, b, c, span_count)
+    carried_keeps(pairs, ones, coins, :left, place_of_strong_span(b, c), b, c, span_count)
   }
 }
 
