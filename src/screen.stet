@@ -91,20 +91,21 @@ fn hint(game: Game) -> Text {
 fn worth_alone(game: Game) -> Price {
   claim never panics
 
-  // It's the estimate of someone who has only seen the coins.
-  spec you = you_as_listener(game)
+  // It's the estimate of someone who has only seen the coins. Their doubt makes no difference.
+  spec you = Listener {
+    seat: game.your_seat,
+    span: game.your_span(),
+    doubt: 1,
+    your_seat: game.your_seat,
+  }
+
   claim formed_by([News.held(game.coins)], you) is some(formed) and result == formed.estimate(you)
-  claim you.seat == game.your_seat and you.span == game.your_span()
   claim result >= points(game.coins)
 
   var unswayed = Belief.new()
   unswayed.see_bridge_hold(game.coins)
-  unswayed.estimate(you_as_listener(game))
-}
-
-// The hint hears no quote or answer, so the doubt makes no difference.
-fn you_as_listener(game: Game) -> Listener {
-  Listener { seat: game.your_seat, span: game.your_span(), doubt: 1, your_seat: game.your_seat }
+  seat = game.your_seat
+  unswayed.estimate(Listener { seat, span: game.your_span(), doubt: 1, your_seat: seat })
 }
 
 fn your_stake(game: Game) -> List<Text> {
