@@ -3,15 +3,13 @@
 import random
 import ./belief
 import ./bridge { Bridge, Load, Seat, Span, min_load }
-import ./market { Answer, Ledger, Points, Price, Quote, Stake, Turn, is_recorded, max_stake }
+import ./market { Answer, Ledger, Points, Price, Quote, Stake, Turn, is_recorded }
 import ./news { News, estimate_from, has_held_a_coin, last_quoted, news_of, opening_prices }
 import ./pot { Ante, Pot, is_paid }
 import ./rival { Persona, Rival, is_right_answer }
 
 // A rival, or none for you.
 pub type Bettor = Persona?
-
-pub type BridgeCount = Int where 1 <= it <= 12
 
 pub type Stage = your_quote | your_answer(Quote) | round_over
 
@@ -135,53 +133,6 @@ pub data Collapse {
   pot: Pot? = none,
   profits: List<Points>,  // from the tickets and the pot
   diary: List<Entry>,
-}
-
-// Folds a bridge and seats the bettors. The same seed always deals the same game.
-pub fn deal(seed: Int, limit: Stake = 1, ante: Ante? = none) -> Game {
-  claim result.news == [] and result.coins == min_load and result.ledger == Ledger.new()
-  claim result.limit == limit and result.ante == ante
-
-  // There are four bettors and four seats, so each has just one.
-  claim every bettor: Bettor {
-    any seat in 0..4 { result.persona_at(seat) == bettor }
-  }
-
-  var rng = random.new(seed)
-  folded = bridge.fold(edit rng)
-  var personas: [Persona; 3] = [:ada, :bram, :cleo]
-  rng.shuffle(edit personas)
-  Game(
-    folded,
-    your_seat: rng.below(4),
-    personas: personas,
-    bluff_seed: rng.next(),
-    limit: limit,
-    ante: ante,
-  )
-}
-
-const seed_step = 1_000_000_000
-
-// Returns the highest seed that leaves one for each later bridge.
-pub fn max_seed(bridges: BridgeCount) -> Int { Int.max_value() - seed_step * (bridges - 1) }
-
-// Deals all of a match's bridges at once, in the order of play.
-pub fn deal_match(seed: Int, bridges: BridgeCount, ante: Ante? = none) -> List<Game> {
-  require seed <= max_seed(bridges)
-  claim result.size == bridges
-
-  // The stakes rise, and rivals and accounts start afresh.
-  claim every at, game in result {
-    game.limit == min(at + 1, 3) and game.news == [] and game.ledger == Ledger.new()
-  }
-
-  claim every game in result { game.ante == ante }
-
-  List.filled_by(
-    bridges,
-    at => deal(seed + seed_step * at, limit: min(at + 1, max_stake), ante: ante),
-  )
 }
 
 // The rivals sit in the order of `personas`.

@@ -1,7 +1,8 @@
 import ./belief { Belief, listener_at }
+import ./dealer { deal }
 
 // What the player does on a turn: the price if it's their quote, and otherwise the answer.
-data Move { price: Price, answer: Answer }
+pub data Move { price: Price, answer: Answer }
 
 fn Move.answer_within(self, limit: Stake) -> Answer {
   match @answer {
@@ -12,7 +13,7 @@ fn Move.answer_within(self, limit: Stake) -> Answer {
 }
 
 // Plays to the collapse, making the moves over and over. Returns each round's turns.
-fn play(take game: Game, moves: [Move; 5]) -> (List<List<Turn>>, Collapse) {
+pub fn play(take game: Game, moves: [Move; 5]) -> (List<List<Turn>>, Collapse) {
   var rounds = List<List<Turn>>(), turns = List<Turn>()
   loop {
     move = moves[(4 * rounds.size + turns.size) % 5]
@@ -26,6 +27,11 @@ fn play(take game: Game, moves: [Move; 5]) -> (List<List<Turn>>, Collapse) {
     }
   }
 }
+
+// These let the dealer's tests at what a game keeps private.
+pub fn bridge_of(game: Game) -> Bridge { game.bridge }
+pub fn rivals_of(game: Game) -> List<Rival> { game.rivals.filter_map(at_seat => at_seat) }
+pub fn with_limit(game: Game, limit: Stake) -> Game { Game { ..game, limit } }
 
 const seating: [Persona; 3] = [:cleo, :ada, :bram]
 
@@ -172,45 +178,6 @@ test "every rival thinks more of a ticket as the bridge survives, with no tradin
   }
 }
 
-test "each bridge of a match is dealt from a seed 1,000,000,000 higher, for rising stakes" {
-  seed = each(7, -3_000_000_001, Int.min_value(), 9_223_372_025_854_775_807)
-  games = deal_match(seed, 12)
-  moves = [Move { price: 8, answer: :pass }; 5]
-  expect games.map(game => game.limit) == [1, 2, 3, 3, 3, 3, 3, 3, 3, 3, 3, 3]
-  for at, game in games {
-    // The collapse has the pleats, the seats and the bluffs.
-    (_, in_match) = play(Game { ..game, limit: 1 }, moves)
-    (_, alone) = play(deal(seed + at * 1_000_000_000), moves)
-    expect in_match == alone
-  }
-}
-
-type NewSeed = Int where 0 <= it <= 999_999_999_999_999_999
-
-// If a deal ignored part of its seed, there would be fewer seeds to try.
-test "each bit of a seed makes a difference to every bridge of a match" (seed: NewSeed) {
-  games = deal_match(seed, 3)
-  for bit in 0..60 {
-    for at, other in deal_match(seed ^ (1 << bit), 3) { expect other.bridge != games[at].bridge }
-  }
-}
-
-test max_seed {
-  1  => 9_223_372_036_854_775_807
-  2  => 9_223_372_035_854_775_807
-  12 => 9_223_372_025_854_775_807
-}
-
-test "every seating gets dealt" {
-  var seatings = Set<List<Persona?>>()
-  for seed in 0..300 {
-    game = deal(seed)
-    seatings.add([0, 1, 2, 3].map(seat => game.persona_at(seat)))
-  }
-
-  expect seatings.size == 24
-}
-
 test "a round of trading brings every rival nearer to the truth than its pleats alone" {
   set_time_limit(120s)
   var errors = [0; 3], errors_alone = [0; 3]
@@ -242,33 +209,4 @@ test "the strongest bridge lasts 25 rounds, and the weakest lasts one" {
   moves = [Move { price: each(3, 27), answer: each(Answer.buy(1), Answer.sell(1), Answer.pass) }; 5]
   expect play(Game(Bridge { pleats: [9; 12] }, 0, seating, 1), moves).0.size == 25
   expect play(Game(Bridge { pleats: [1; 12] }, 0, seating, 1), moves).0.size == 1
-}
-
-// The other tests make their own games, so only this one would notice if `deal` let a secret slip.
-test "the seating and Bram's bluff say nothing about any pleat, or about the breaking load" {
-  set_time_limit(120s)
-
-  // By what's seen, which secret it's compared with and that secret's value.
-  var tosses = Map<(Text, Int, Int), List<Bool>>()
-  for seed in 0..4000 {
-    game = deal(seed)
-    bram = game.rivals.filter_map(at_seat => at_seat).first_where(rival => rival.persona == :bram)
-      else panic("Bram has a seat")
-    var seen: List<(Text, Bool)> = [("you", game.your_seat < 2), ("Bram", bram.listener.seat < 2)]
-
-    // With weaker pleats, he has no room to bluff both ways.
-    if bram.listener.span.sum() >= 12 { seen.push(("bluff", bram.quote().price > bram.estimate())) }
-    secrets = game.bridge.pleats.map(pleat => Int(pleat)) + [game.bridge.breaking_load()]
-    for (what, is_heads) in seen {
-      for which, value in secrets {
-        tosses.get_or_insert((what, which, value), []).push(is_heads)
-      }
-    }
-  }
-
-  expect tosses.count((_, results) => results.size >= 200) > 3 * 12 * 9
-  for _, results in tosses {
-    heads = results.count(is_heads => is_heads)
-    if results.size >= 200 { expect 35 * results.size < 100 * heads < 65 * results.size }
-  }
 }

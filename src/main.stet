@@ -3,7 +3,8 @@
 // Plays one bridge or a match of several, reading the player's moves from standard input.
 import cli
 import io
-import ./game { BridgeCount, Collapse, Game }
+import ./dealer { BridgeCount }
+import ./game { Collapse, Game }
 import ./player
 import ./pot { Ante }
 import ./score { Score }
@@ -14,15 +15,15 @@ data Options {
   bridges: BridgeCount = 1,  // play a match, for rising stakes
   ante: Ante?,               // put N points each in a pot for the best opening quote
   seed: Int?,                // play the bridge with this number, instead of a new one
-} where (seed else 0) <= game.max_seed(bridges), "--seed is too high for that many bridges"
+} where (seed else 0) <= dealer.max_seed(bridges), "--seed is too high for that many bridges"
 
 Options is cli.Cli {
   bridges as "--bridges N", ante as "--ante N", seed as "--seed N"
 }
 
 // Every bridge is dealt before play starts, so none can be swapped for a new one.
-claim before game.deal_match(_, _, _) { not game.deal_match called and not play_round called }
-claim never uses Game.new except [game.deal_match]
+claim before dealer.deal_match(_, _, _) { not dealer.deal_match called and not play_round called }
+claim never uses Game.new except [dealer.deal_match]
 
 // Your quote or your answer is the one that was last read from you.
 claim before Game.quote(_, price) { last player.ask_price returned some(said) and said == price }
@@ -151,7 +152,7 @@ const new_seed_count = 1_000_000_000_000_000_000
 
 fn main() -> u8 {
   // The deal is from the seed that you gave, or else from a fair draw of up to 18 digits.
-  claim before game.deal_match(dealt_from, _, _) {
+  claim before dealer.deal_match(dealt_from, _, _) {
     last cli.read<Options> returned given
       and if given.seed is some(yours) {
         dealt_from == yours
@@ -164,7 +165,7 @@ fn main() -> u8 {
 
   options = cli.read<Options>("paper-bridge") catch e { return cli.report(e) }
   seed = options.seed else Random.below(new_seed_count)
-  var dealt = game.deal_match(seed, options.bridges, options.ante)
+  var dealt = dealer.deal_match(seed, options.bridges, options.ante)
   play(edit dealt, options.ante) catch e { return io.report(2, "paper-bridge: {e}") }
   ante = if options.ante is some(amount) { "--ante {amount} " } else { "" }
   if options.bridges == 1 {

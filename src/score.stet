@@ -1,5 +1,6 @@
 // The score of a match. It only learns of a bridge at its collapse, so it holds no secrets.
-import ./game { Bettor, BridgeCount, Collapse }
+import ./dealer { BridgeCount }
+import ./game { Bettor, Collapse }
 import ./market { Points }
 
 // Equal totals are listed in this order.
