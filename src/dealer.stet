@@ -1,10 +1,10 @@
 // Deals a game, or all the games of a match, from a seed.
 import random
 import ./bridge { min_load }
-import ./game { Bettor, Game }
+import ./game { Game }
 import ./market { Ledger, Stake, max_stake }
 import ./pot { Ante }
-import ./rival { Persona }
+import ./rival { Bettor, Persona }
 
 pub type BridgeCount = Int where 1 <= it <= 12
 

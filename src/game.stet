@@ -3,18 +3,13 @@
 import random
 import ./belief
 import ./bridge { Bridge, Load, Seat, Span, min_load }
-import ./market { Answer, Ledger, Points, Price, Quote, Stake, Turn, is_recorded }
+import ./collapse { Collapse, Entry, is_settled }
+import ./market { Answer, Ledger, Price, Quote, Stake, Turn, is_recorded }
 import ./news { News, estimate_from, has_held_a_coin, last_quoted, news_of, opening_prices }
-import ./pot { Ante, Pot, is_paid }
-import ./rival { Persona, Rival, is_right_answer }
-
-// A rival, or none for you.
-pub type Bettor = Persona?
+import ./pot { Ante }
+import ./rival { Bettor, Persona, Rival, is_right_answer }
 
 pub type Stage = your_quote | your_answer(Quote) | round_over
-
-// A quote, and what the quoter really thought, if it was a rival.
-pub data Entry { quote: Quote, estimate: Price? }
 
 pub type Game {
   bridge: Bridge,
@@ -123,16 +118,6 @@ spec fn rivals_answered_rightly(rivals: [Rival?; 4], turn: Turn, limit: Stake) -
           or is_right_answer(turn.answers[seat], turn.quote, estimate, rival.persona.margin, limit))
     }
   }
-}
-
-// All that's revealed when the bridge falls.
-pub data Collapse {
-  bridge: Bridge,
-  held: Load,
-  seating: [Bettor; 4],
-  pot: Pot? = none,
-  profits: List<Points>,  // from the tickets and the pot
-  diary: List<Entry>,
 }
 
 // The rivals sit in the order of `personas`.
@@ -342,41 +327,16 @@ pub fn Game.add_coin(edit self) -> Collapse? {
   claim @coins == if result is none { old @coins + 1 } else { old @coins }
   claim if result is none { @turns_this_round() == 0 }
   claim @news == if result is none { old @news + [News.held(@coins)] } else { old @news }
-  claim if result is some(collapse) {
-    collapse.bridge == @bridge
-      and collapse.held == @bridge.breaking_load()
-      and (every seat in 0..4 { collapse.seating[seat] == @persona_at(seat) })
-      and collapse.profits.size == 4
-      and (every seat, traded in @ledger.profits(collapse.held) {
-        collapse.profits[seat].units == traded.units + (collapse.pot?.gains[seat].units else 0)
-      })
-      and collapse.profits.sum(profit => profit.units) == 0
-  }
-
-  // There's a pot just when there's an ante, and it's settled on the coins that were held.
-  claim if result is some(collapse) {
-    if @ante is some(ante) {
-      collapse.pot is some(paid) and is_paid(paid, ante, opening_prices(@news), collapse.held)
-    } else {
-      collapse.pot is none
-    }
+  claim if result is some(fall) {
+    fall.bridge == @bridge
+      and fall.held == @bridge.breaking_load()
+      and (every seat in 0..4 { fall.seating[seat] == @persona_at(seat) })
+      and is_settled(fall, @ledger, @ante, opening_prices(@news))
   }
 
   if @coins == @bridge.breaking_load() {
-    settled = @ante.map(ante => pot.settle(ante, @openings, @coins))
-    var profits = @ledger.profits(@coins)
-    if settled is some(paid) {
-      for seat, gain in paid.gains { profits[seat] += gain }
-    }
-
-    return Collapse {
-      bridge: @bridge,
-      held: @coins,
-      seating: [@persona_at(0), @persona_at(1), @persona_at(2), @persona_at(3)],
-      pot: settled,
-      profits,
-      diary: @diary,
-    }
+    seating = [@persona_at(0), @persona_at(1), @persona_at(2), @persona_at(3)]
+    return collapse.settle(@bridge, seating, @ledger, @ante, @openings, @diary)
   }
 
   @coins += 1

@@ -3,8 +3,9 @@
 // Plays one bridge or a match of several, reading the player's moves from standard input.
 import cli
 import io
+import ./collapse { Collapse }
 import ./dealer { BridgeCount }
-import ./game { Collapse, Game }
+import ./game { Game }
 import ./player
 import ./pot { Ante }
 import ./score { Score }

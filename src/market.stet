@@ -58,7 +58,7 @@ pub fn Ledger.new() -> Ledger {
 }
 
 // Everyone quotes once for each number of coins that the strongest bridge holds.
-const max_turns = 4 * (max_load - min_load + 1)
+pub const max_turns = 4 * (max_load - min_load + 1)
 
 // Says that no account is larger than that many turns could make it. In one turn, a bettor trades
 // at most nine tickets, for at most 27.5 each.

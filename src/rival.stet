@@ -13,6 +13,9 @@ pub table Persona | title: Str | doubt: Doubt | bluff: Points | margin: Points {
   cleo            | "Cleo"     | 5            | 0             | 0.2
 }
 
+// A rival, or none for you.
+pub type Bettor = Persona?
+
 pub type Rival {
   pub readonly persona: Persona,
   pub readonly listener: Listener,

@@ -1,7 +1,8 @@
 // The score of a match. It only learns of a bridge at its collapse, so it holds no secrets.
+import ./collapse { Collapse }
 import ./dealer { BridgeCount }
-import ./game { Bettor, Collapse }
 import ./market { Points }
+import ./rival { Bettor }
 
 // Equal totals are listed in this order.
 const bettors: [Bettor; 4] = [none, :ada, :bram, :cleo]

@@ -1,11 +1,13 @@
 // The words that the player reads. Each function returns whole lines.
 import ./belief { Belief, Listener }
 import ./bridge { Seat, min_load }
-import ./game { Bettor, Collapse, Entry, Game, looks_the_same }
+import ./collapse { Collapse, Entry }
+import ./game { Game, looks_the_same }
 import ./market { Points, Price, Quote, Turn, points }
 import ./news { News, formed_by }
 import ./picture
 import ./pot { Ante, Pot }
+import ./rival { Bettor }
 import ./score { Score }
 
 const bridge_rules = """
