@@ -1,11 +1,20 @@
 // The end of a bridge: what's revealed, and what everyone made or lost.
-import ./bridge { Bridge, Load }
+import ./bridge { Bridge, Load, min_load }
 import ./market { Ledger, Points, Price, Quote, max_turns }
 import ./pot { Ante, Pot, is_paid }
 import ./rival { Bettor }
 
-// A quote, and what the quoter really thought, if it was a rival.
-pub data Entry { quote: Quote, estimate: Price? }
+// A quote that was answered, as a game's diary keeps it.
+pub data Entry {
+  coins: Load,  // on the bridge at the time
+  quote: Quote,
+  estimate: Price?,  // what the quoter really thought, if it was a rival
+}
+
+// Returns the prices of round 1. Those needn't be the first four, since a round can be cut short.
+pub fn openings(diary: [Entry]) -> List<Price> {
+  diary.filter(entry => entry.coins == min_load).map(entry => entry.quote.price)
+}
 
 // All that's revealed when the bridge falls.
 pub data Collapse {
@@ -23,33 +32,32 @@ pub fn settle(
   seating: [Bettor; 4],
   ledger: Ledger,
   ante: Ante?,
-  openings: [Price],
-  take diary: List<Entry>,
+  diary: [Entry],
 ) -> Collapse {
-  proved require ledger.is_within(max_turns), openings.size <= 4
+  proved require ledger.is_within(max_turns), openings(diary).size <= 4
   claim never panics
   claim terminates
   claim result.bridge == fallen
     and result.held == fallen.breaking_load()
     and result.seating == seating
-  claim is_settled(result, ledger, ante, openings)
+  claim is_settled(result, ledger, ante, openings(diary))
 
   held = fallen.breaking_load()
-  settled = ante.map(amount => pot.settle(amount, openings, held))
+  settled = ante.map(amount => pot.settle(amount, openings(diary), held))
   var profits = ledger.profits(held)
   if settled is some(paid) {
     for seat, gain in paid.gains { profits[seat] += gain }
   }
 
-  Collapse { bridge: fallen, held, seating, pot: settled, profits, diary }
+  Collapse { bridge: fallen, held, seating, pot: settled, profits, diary: copy diary }
 }
 
-// Says that there's a pot just when there's an ante, paid on the coins that were held. Each profit
-// is the bettor's cash, a point a coin for each ticket and their gain from the pot, and the profits
-// add up to zero.
-pub spec fn is_settled(fall: Collapse, ledger: Ledger, ante: Ante?, openings: [Price]) -> Bool {
+// Says that there's a pot just when there's an ante, paid on these opening prices and the
+// coins that were held. Each profit is the bettor's cash, a point a coin for each ticket and their
+// gain from the pot, and the profits add up to zero.
+pub spec fn is_settled(fall: Collapse, ledger: Ledger, ante: Ante?, prices: [Price]) -> Bool {
   is_pot_right = if ante is some(amount) {
-    fall.pot is some(paid) and is_paid(paid, amount, openings, fall.held)
+    fall.pot is some(paid) and is_paid(paid, amount, prices, fall.held)
   } else {
     fall.pot is none
   }

@@ -3,7 +3,7 @@
 import random
 import ./belief
 import ./bridge { Bridge, Load, Seat, Span, min_load }
-import ./collapse { Collapse, Entry, is_settled }
+import ./collapse { Collapse, Entry, is_settled, openings }
 import ./market { Answer, Ledger, Price, Quote, Stake, Turn, is_recorded }
 import ./news { News, estimate_from, has_held_a_coin, last_quoted, news_of, opening_prices }
 import ./pot { Ante }
@@ -15,7 +15,6 @@ pub type Game {
   bridge: Bridge,
   rivals: [Rival?; 4],  // by seat, with none at yours
   diary: List<Entry> = [],
-  openings: List<Price> = [],  // of round 1, as each is answered
   pub readonly your_seat: Seat,
   pub readonly limit: Stake,  // the most tickets in one answer
   pub readonly ante: Ante?,
@@ -70,9 +69,9 @@ pub type Game {
 
   // The pot is settled on the prices that everybody heard before the first coin went on. Each seat
   // has its own, and a quote that's still open isn't among them.
-  claim @openings == opening_prices(@news) and @openings.size <= 4
+  claim openings(@diary) == opening_prices(@news) and openings(@diary).size <= 4
   claim has_held_a_coin(@news) == (@coins > min_load)
-  claim if @coins == min_load { @openings.size == @turns_this_round() }
+  claim if @coins == min_load { openings(@diary).size == @turns_this_round() }
 
   // A round has at most four turns, so the accounts stay far too small to overflow.
   claim @diary.size <= 4 * (@coins - min_load) + @turns_this_round()
@@ -247,8 +246,7 @@ fn Game.trade(edit self, quote: Quote, your_answer: Answer) -> Turn {
     last collect_answers returned given and given == recorded
   }
 
-  @diary.push(Entry { quote, estimate: @rivals[quote.quoter]?.estimate() })
-  if @coins == min_load { @openings.push(quote.price) }
+  @diary.push(Entry { coins: @coins, quote, estimate: @rivals[quote.quoter]?.estimate() })
   tell_quote(edit @rivals, quote)
   turn = collect_answers(@rivals, quote, your_answer, @limit)
   @ledger.record(turn)
@@ -336,7 +334,7 @@ pub fn Game.add_coin(edit self) -> Collapse? {
 
   if @coins == @bridge.breaking_load() {
     seating = [@persona_at(0), @persona_at(1), @persona_at(2), @persona_at(3)]
-    return collapse.settle(@bridge, seating, @ledger, @ante, @openings, @diary)
+    return collapse.settle(@bridge, seating, @ledger, @ante, @diary)
   }
 
   @coins += 1

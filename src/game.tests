@@ -88,6 +88,14 @@ test "the antes go back just when you leave before the fourth quote is answered"
   }
 }
 
+test "the quotes of round 2 don't make up for a round 1 that was cut short" {
+  var game = Game(Bridge { pleats: [2; 12] }, 0, seating, 1, ante: 5)
+  _ = game.quote(6)
+  expect game.add_coin() is none
+  (_, collapse) = play(game, [Move { price: 6, answer: :pass }; 5])
+  expect collapse.diary.size > 4 and collapse.pot?.is_taker == [false; 4]
+}
+
 // The rival is made here, since a copy of the game's would know whatever the game had let slip.
 test "a rival in another room, with only its pleats and the public record, acts the same" (
   folded: Bridge,
@@ -109,7 +117,7 @@ test "a rival in another room, with only its pleats and the public record, acts 
       if turn.quote.quoter == seat {
         expect turn.quote == rival.quote()
         expect collapse.diary[4 * round + seat]
-          == Entry { quote: turn.quote, estimate: rival.estimate() }
+          == Entry { coins: 3 + round, quote: turn.quote, estimate: rival.estimate() }
       }
 
       rival.hear_quote(turn.quote)

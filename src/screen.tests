@@ -90,9 +90,9 @@ test "the first screen is the same whatever the hidden pleats are" (
 
 test "the diary shows up a bluff, and leaves gaps where nobody got to quote" {
   diary = [
-    Entry { quote: Quote { quoter: 0, price: 8 }, estimate: 8 },
-    Entry { quote: Quote { quoter: 1, price: 7.5 }, estimate: none },
-    Entry { quote: Quote { quoter: 2, price: 11.2 }, estimate: 10.1 },
+    Entry { coins: 3, quote: Quote { quoter: 0, price: 8 }, estimate: 8 },
+    Entry { coins: 3, quote: Quote { quoter: 1, price: 7.5 }, estimate: none },
+    Entry { coins: 3, quote: Quote { quoter: 2, price: 11.2 }, estimate: 10.1 },
   ]
 
   expect quote_rows(diary) == ["round 1   |    8.0    |    7.5    |11.2 (10.1)|           |"]
