@@ -1,19 +1,22 @@
 // The order of play. A game keeps its bridge and its rivals private, so the code that talks to the
 // player can't show a hidden pleat until the collapse hands them over.
+part proofs/game
+
 import random
 import ./belief
 import ./bridge { Bridge, Load, Seat, Span, min_load }
 import ./collapse { Collapse, Entry, is_settled, openings }
 import ./market { Answer, Ledger, Price, Quote, Stake, Turn, is_recorded }
-import ./news { News, estimate_from, has_held_a_coin, last_quoted, news_of, opening_prices }
+import ./news { News, has_held_a_coin, last_quoted, news_of, opening_prices }
 import ./pot { Ante }
-import ./rival { Bettor, Persona, Rival, is_right_answer }
+import ./rival { Bettor, Persona, Rival }
+import ./rivals { Rivals, answered_rightly, collect_answers, tell_answers, tell_quote }
 
 pub type Stage = your_quote | your_answer(Quote) | round_over
 
 pub type Game {
   bridge: Bridge,
-  rivals: [Rival?; 4],  // by seat, with none at yours
+  rivals: Rivals,
   diary: List<Entry> = [],
   pub readonly your_seat: Seat,
   pub readonly limit: Stake,  // the most tickets in one answer
@@ -83,42 +86,6 @@ pub type Game {
     @rivals[quote.quoter] is some(rival) and quote == rival.quote()
   }
 
-// Until the round is over, this is also the seat whose quote it is.
-pub spec fn Game.turns_this_round(self) -> Int {
-  match @stage {
-    :your_quote => @your_seat
-    :your_answer(quote) => quote.quoter
-    :round_over => 4
-  }
-}
-
-spec fn last_in(diary: [Entry], seat: Int) -> Price? {
-  diary.last_where(entry => entry.quote.quoter == seat)?.quote.price
-}
-
-// Says that two games differ only in what you aren't meant to know, or in their antes.
-pub spec fn looks_the_same(a: Game, b: Game) -> Bool {
-  a.your_seat == b.your_seat
-    and a.bridge.span(a.your_seat) == b.bridge.span(b.your_seat)
-    and a.limit == b.limit
-    and a.coins == b.coins
-    and a.ledger == b.ledger
-    and a.news == b.news
-    and every seat in 0..4 { a.rivals[seat]?.persona == b.rivals[seat]?.persona }
-}
-
-// Says that each rival answered by the rule, on its own estimate once it had heard the quote.
-spec fn rivals_answered_rightly(rivals: [Rival?; 4], turn: Turn, limit: Stake) -> Bool {
-  every seat, at_seat in rivals {
-    if at_seat is some(rival) {
-      heard = rival.heard + [News.quoted(turn.quote)]
-      estimate_from(heard, rival.listener) is some(estimate)
-        and (seat == turn.quote.quoter
-          or is_right_answer(turn.answers[seat], turn.quote, estimate, rival.persona.margin, limit))
-    }
-  }
-}
-
 // The rivals sit in the order of `personas`.
 pub fn Game.new(
   folded: Bridge,
@@ -136,7 +103,7 @@ pub fn Game.new(
   // So no rival has heard anything yet.
   claim result.news == []
 
-  var rivals: [Rival?; 4] = [none, none, none, none], rng = random.new(bluff_seed)
+  var rivals: Rivals = [none, none, none, none], rng = random.new(bluff_seed)
   for at, persona in personas {
     seat = if at < your_seat { at } else { at + 1 }
     rivals[seat] = Rival(persona, seat, folded.span(seat), your_seat, rng.next())
@@ -156,7 +123,7 @@ pub fn Game.new(
 }
 
 // In each round, everyone quotes once, from left to right.
-fn turn_of(seat: Seat, rivals: [Rival?; 4]) -> Stage {
+fn turn_of(seat: Seat, rivals: Rivals) -> Stage {
   if rivals[seat] is some(rival) { :your_answer(rival.quote()) } else { :your_quote }
 }
 
@@ -177,7 +144,7 @@ pub fn Game.quote(edit self, price: Price) -> Turn {
   claim terminates
   claim result.quote == Quote { quoter: @your_seat, price }
   claim is_recorded(old @ledger, @ledger, result)
-  claim rivals_answered_rightly(old @rivals, result, @limit)
+  claim answered_rightly(old @rivals, result, @limit)
   claim every given in result.answers { given.tickets() <= @limit }
   claim @news == old @news + news_of(result)
   claim @turns_this_round() == old @turns_this_round() + 1
@@ -192,41 +159,13 @@ pub fn Game.answer(edit self, answer: Answer) -> Turn {
   claim terminates
   claim old @stage == :your_answer(result.quote) and result.answers[@your_seat] == answer
   claim is_recorded(old @ledger, @ledger, result)
-  claim rivals_answered_rightly(old @rivals, result, @limit)
+  claim answered_rightly(old @rivals, result, @limit)
   claim every given in result.answers { given.tickets() <= @limit }
   claim @news == old @news + news_of(result)
   claim @turns_this_round() == old @turns_this_round() + 1
 
   :your_answer(quote) = @stage else panic("the caller checked the stage")
   @trade(quote, answer)
-}
-
-// Just after the answers to a quote, no rival's estimate is lower than if you'd bought fewer
-// tickets, or higher than if you'd sold fewer. This plays both answers and compares them.
-pub fn larger_trade_is_no_weaker(game: Game, seat: Seat, answer: Answer, fewer: Stake) -> Bool {
-  require game.stage is :your_answer(_), seat != game.your_seat
-  require fewer < answer.tickets() <= game.limit
-  claim result
-
-  var larger = game, smaller = game
-  turn = larger.answer(answer)
-  _ = smaller.answer(if answer is :buy(_) { :buy(fewer) } else { :sell(fewer) })
-  (some(one), some(other)) = (larger.rivals[seat], smaller.rivals[seat]) else return false
-
-  // The rivals answer the same in both games, so the news differs only in your number of tickets.
-  spec earlier = game.news + [News.quoted(turn.quote)]
-  prove smaller.news == earlier + [News.answered(turn.with_stake(game.your_seat, fewer))]
-  proof {
-    if news.formed_by(earlier, one.listener) is some(formed) {
-      belief.readings_keep_order(formed, one.listener, turn, fewer)
-    }
-  }
-
-  if answer is :buy(_) {
-    one.estimate() >= other.estimate()
-  } else {
-    one.estimate() <= other.estimate()
-  }
 }
 
 fn Game.trade(edit self, quote: Quote, your_answer: Answer) -> Turn {
@@ -236,7 +175,7 @@ fn Game.trade(edit self, quote: Quote, your_answer: Answer) -> Turn {
   claim terminates
   claim result.quote == quote and result.answers[@your_seat] == your_answer
   claim is_recorded(old @ledger, @ledger, result)
-  claim rivals_answered_rightly(old @rivals, result, @limit)
+  claim answered_rightly(old @rivals, result, @limit)
   claim every given in result.answers { given.tickets() <= @limit }
   claim @news == old @news + news_of(result)
   claim @turns_this_round() == old @turns_this_round() + 1
@@ -255,63 +194,6 @@ fn Game.trade(edit self, quote: Quote, your_answer: Answer) -> Turn {
   @news = proof_only(@news + news_of(turn))
   @stage = if quote.quoter < 3 { turn_of(quote.quoter + 1, @rivals) } else { :round_over }
   turn
-}
-
-// Says that the same rivals are in the same seats, and that each has heard one more thing.
-spec fn have_heard(was: [Rival?; 4], now: [Rival?; 4], news: News) -> Bool {
-  every seat in 0..4 { has_heard(was[seat], now[seat], news) }
-}
-
-spec fn has_heard(was: Rival?, now: Rival?, news: News) -> Bool {
-  earlier = was else return now is none
-  now is some(later)
-    and later.heard == earlier.heard + [news]
-    and later.persona == earlier.persona
-    and later.listener == earlier.listener
-    and later.coins_seen() == earlier.coins_seen()
-}
-
-fn tell_quote(edit rivals: [Rival?; 4], quote: Quote) {
-  claim never panics
-  claim terminates
-  claim have_heard(old rivals, rivals, :quoted(quote))
-
-  for edit at_seat in rivals {
-    if edit at_seat is some(rival) { rival.hear_quote(quote) }
-  }
-}
-
-fn tell_answers(edit rivals: [Rival?; 4], turn: Turn) {
-  claim never panics
-  claim terminates
-  claim have_heard(old rivals, rivals, :answered(turn))
-
-  for edit at_seat in rivals {
-    if edit at_seat is some(rival) { rival.hear_answers(turn) }
-  }
-}
-
-fn collect_answers(rivals: [Rival?; 4], quote: Quote, your_answer: Answer, limit: Stake) -> Turn {
-  claim never panics
-  claim terminates
-  claim result.quote == quote
-  claim every seat, at_seat in rivals {
-    if at_seat is none and seat != quote.quoter { result.answers[seat] == your_answer }
-  }
-
-  claim every seat, at_seat in rivals {
-    if at_seat is some(rival) and seat != quote.quoter {
-      is_right_answer(result.answers[seat], quote, rival.estimate(), rival.persona.margin, limit)
-    }
-  }
-
-  var answers = [Answer.pass; 4]
-  for seat, at_seat in rivals {
-    if seat == quote.quoter { continue }
-    answers[seat] = if at_seat is some(rival) { rival.answer(quote, limit) } else { your_answer }
-  }
-
-  Turn { quote, answers }
 }
 
 // Puts another coin on, and starts a round if the bridge holds it. To leave a game early, call
@@ -348,4 +230,30 @@ pub fn Game.add_coin(edit self) -> Collapse? {
 
   @stage = turn_of(0, @rivals)
   none
+}
+
+// The rest are terms for the claims, and never run.
+
+// Until the round is over, this is also the seat whose quote it is.
+pub spec fn Game.turns_this_round(self) -> Int {
+  match @stage {
+    :your_quote => @your_seat
+    :your_answer(quote) => quote.quoter
+    :round_over => 4
+  }
+}
+
+spec fn last_in(diary: [Entry], seat: Int) -> Price? {
+  diary.last_where(entry => entry.quote.quoter == seat)?.quote.price
+}
+
+// Says that two games differ only in what you aren't meant to know, or in their antes.
+pub spec fn looks_the_same(a: Game, b: Game) -> Bool {
+  a.your_seat == b.your_seat
+    and a.bridge.span(a.your_seat) == b.bridge.span(b.your_seat)
+    and a.limit == b.limit
+    and a.coins == b.coins
+    and a.ledger == b.ledger
+    and a.news == b.news
+    and every seat in 0..4 { a.rivals[seat]?.persona == b.rivals[seat]?.persona }
 }
