@@ -6,7 +6,7 @@ import io
 import ./collapse { Collapse }
 import ./dealer { BridgeCount }
 import ./game { Game }
-import ./player
+import ./player { Player }
 import ./pot { Ante }
 import ./score { Score }
 import ./screen
@@ -27,19 +27,19 @@ claim before dealer.deal_match(_, _, _) { not dealer.deal_match called and not p
 claim never uses Game.new except [dealer.deal_match]
 
 // Your quote or your answer is the one that was last read from you.
-claim before Game.quote(_, price) { last player.ask_price returned some(said) and said == price }
+claim before Game.quote(_, price) { last Player.ask_price returned some(said) and said == price }
 
 claim before Game.answer(_, answer) {
-  last player.ask_answer returned some(said) and said == answer
+  last Player.ask_answer returned some(said) and said == answer
 }
 
 // No reply is used twice.
 claim before Game.quote(_, _) {
-  after Game.quote returned _ { player.ask_price called }
+  after Game.quote returned _ { Player.ask_price called }
 }
 
 claim before Game.answer(_, _) {
-  after Game.answer returned _ { player.ask_answer called }
+  after Game.answer returned _ { Player.ask_answer called }
 }
 
 // Each collapse goes into the one score exactly once, before the standings are shown.
@@ -56,11 +56,11 @@ claim before screen.standings(_) {
 
 // Nobody wins a match that you left.
 claim before screen.match_over(score) {
-  score.played == score.bridges and not has_quit_trading() and not player.ask_to_go_on returned none
+  score.played == score.bridges and not has_quit_trading() and not Player.ask_to_go_on returned none
 }
 
 spec fn has_quit_trading() -> Bool {
-  player.ask_price returned none or player.ask_answer returned none
+  Player.ask_price returned none or Player.ask_answer returned none
 }
 
 fn print_lines(lines: [Text]) {
@@ -68,18 +68,17 @@ fn print_lines(lines: [Text]) {
 }
 
 // Returns false if the player left before the end of the round.
-fn play_round(edit game: Game, score: Score, edit input: io.Reader) -> Bool {
-  rules = screen.rules(score, game.ante)
+fn play_round(edit game: Game, score: Score, edit player: Player) -> Bool {
   print_lines(screen.round(game, score))
   loop {
     turn = match game.stage {
       :your_quote => {
-        price = player.ask_price(edit input, rules, screen.ask_for_quote()) else return false
+        price = player.ask_price(screen.ask_for_quote()) else return false
         game.quote(price)
       }
       :your_answer(quote) => {
         question = screen.ask_for_answer(game, quote)
-        answer = player.ask_answer(edit input, rules, question, game.limit) else return false
+        answer = player.ask_answer(question, game.limit) else return false
         game.answer(answer)
       }
       :round_over => return true
@@ -92,7 +91,7 @@ fn play_round(edit game: Game, score: Score, edit input: io.Reader) -> Bool {
 data Ending { collapse: Collapse, has_left: Bool }
 
 // Leaving doesn't undo any trades, so the coins go on until the tickets can be paid.
-fn play_bridge(edit game: Game, score: Score, edit input: io.Reader) -> Ending {
+fn play_bridge(edit game: Game, score: Score, edit player: Player) -> Ending {
   claim if succeeds and not result.has_left { not has_quit_trading() }
   claim if succeeds {
     result.collapse.profits.size == 4 and result.collapse.profits.sum(profit => profit.units) == 0
@@ -102,7 +101,7 @@ fn play_bridge(edit game: Game, score: Score, edit input: io.Reader) -> Ending {
   loop {
     invariant if is_trading { not has_quit_trading() }
 
-    if is_trading and not play_round(edit game, score, edit input) {
+    if is_trading and not play_round(edit game, score, edit player) {
       is_trading = false
       print_lines(["  Trading is closed. The trades so far still stand.", ""])
     }
@@ -116,25 +115,24 @@ fn play_bridge(edit game: Game, score: Score, edit input: io.Reader) -> Ending {
   }
 }
 
-fn play(edit games: [Game], ante: Ante?) {
+fn play(edit games: [Game], take score: Score, edit player: Player) {
+  proved require score.played == 0, score.bridges == games.size
+
   // The bridges are played in order, each just as it was dealt.
-  claim before play_bridge(game, score, _) {
-    score.played < (old games).size and identical(game, (old games)[score.played])
+  claim before play_bridge(game, so_far, _) {
+    so_far.played < (old games).size and identical(game, (old games)[so_far.played])
   }
 
-  var input = io.stdin(), score = Score(games.size)
-  rules = screen.rules(score, ante)
-  Console.print(rules)
   for at, edit game in games {
     invariant score.played == at and score.bridges == games.size
 
-    if at > 0 and player.ask_to_go_on(edit input, rules, screen.ask_to_go_on(score)) is none {
+    if at > 0 and player.ask_to_go_on(screen.ask_to_go_on(score)) is none {
       print_lines(["", screen.match_left])
       return
     }
 
     if score.is_match() { print_lines(["", screen.heading(game, score)]) }
-    ending = play_bridge(edit game, score, edit input)
+    ending = play_bridge(edit game, score, edit player)
     if not score.is_match() { return }
 
     score.add(ending.collapse)
@@ -167,7 +165,11 @@ fn main() -> u8 {
   options = cli.read<Options>("paper-bridge") catch e { return cli.report(e) }
   seed = options.seed else Random.below(new_seed_count)
   var dealt = dealer.deal_match(seed, options.bridges, options.ante)
-  play(edit dealt, options.ante) catch e { return io.report(2, "paper-bridge: {e}") }
+  score = Score(options.bridges)
+  rules = screen.rules(score, options.ante)
+  Console.print(rules)
+  var player = Player(io.stdin(), rules)
+  play(edit dealt, score, edit player) catch e { return io.report(2, "paper-bridge: {e}") }
   ante = if options.ante is some(amount) { "--ante {amount} " } else { "" }
   if options.bridges == 1 {
     Console.print("To play this bridge again, add {ante}--seed {seed}")

@@ -3,14 +3,17 @@ import io
 import ./bridge { max_load, min_load }
 import ./market { Answer, Points, Price, Stake, max_stake }
 
-// These return none if the player quits, or the input ends. Help prints `rules`.
+// Each question returns none if the player quits, or the input ends. Help prints `rules`.
+pub type Player { input: io.Reader, rules: Text }
 
-pub fn ask_price(edit input: io.Reader, rules: Str, question: Str) -> Price? {
+pub fn Player.new(take input: io.Reader, take rules: Text) -> Player { Player { input, rules } }
+
+pub fn Player.ask_price(edit self, question: Str) -> Price? {
   advice = "Type a price from {min_load} to {max_load}, with at most one decimal, such as 7.5."
-  ask(edit input, rules, question, advice, parse_price)
+  @ask(question, advice, parse_price)
 }
 
-pub fn ask_answer(edit input: io.Reader, rules: Str, question: Str, limit: Stake) -> Answer? {
+pub fn Player.ask_answer(edit self, question: Str, limit: Stake) -> Answer? {
   claim if succeeds and result is some(answer) { answer.tickets() <= limit }
 
   var advice = "Type b to buy, s to sell, or p or an empty line to pass."
@@ -18,30 +21,24 @@ pub fn ask_answer(edit input: io.Reader, rules: Str, question: Str, limit: Stake
     advice.add("\n  For more tickets, add a number up to {limit}, such as b 2.")
   }
 
-  ask(edit input, rules, question, advice, reply => parse_answer(reply, limit))
+  @ask(question, advice, reply => parse_answer(reply, limit))
 }
 
 pub data Ready {}
 
-pub fn ask_to_go_on(edit input: io.Reader, rules: Str, question: Str) -> Ready? {
+pub fn Player.ask_to_go_on(edit self, question: Str) -> Ready? {
   advice = "Type an empty line to go on, or quit."
-  ask(edit input, rules, question, advice, parse_ready)
+  @ask(question, advice, parse_ready)
 }
 
-fn ask<T: Owned>(
-  edit input: io.Reader,
-  rules: Str,
-  question: Str,
-  advice: Str,
-  parse: fn(Str) -> T?,
-) -> T? {
+fn Player.ask<T: Owned>(edit self, question: Str, advice: Str, parse: fn(Str) -> T?) -> T? {
   loop {
     Console.print(question)
-    line = try input.read_line()
+    line = try @input.read_line()
     reply = line.trim().utf8_lossy().lower_ascii()
     match reply {
       "quit" | "q" => return none
-      "help" | "h" | "?" => Console.print("\n{rules}\n")
+      "help" | "h" | "?" => Console.print("\n{@rules}\n")
       else => {
         if parse(reply) is some(value) { return value }
         Console.print("  {advice}")
