@@ -103,7 +103,7 @@ fn play_bridge(edit game: Game, score: Score, edit player: Player) -> Ending {
 
     if is_trading and not play_round(edit game, score, edit player) {
       is_trading = false
-      print_lines(["  Trading is closed. The trades so far still stand.", ""])
+      print_lines([screen.trading_closed, ""])
     }
 
     if game.add_coin() is some(collapse) {
@@ -115,13 +115,8 @@ fn play_bridge(edit game: Game, score: Score, edit player: Player) -> Ending {
   }
 }
 
-fn play(edit games: [Game], take score: Score, edit player: Player) {
+fn play_match(edit games: [Game], edit score: Score, edit player: Player) {
   proved require score.played == 0, score.bridges == games.size
-
-  // The bridges are played in order, each just as it was dealt.
-  claim before play_bridge(game, so_far, _) {
-    so_far.played < (old games).size and identical(game, (old games)[so_far.played])
-  }
 
   for at, edit game in games {
     invariant score.played == at and score.bridges == games.size
@@ -131,10 +126,8 @@ fn play(edit games: [Game], take score: Score, edit player: Player) {
       return
     }
 
-    if score.is_match() { print_lines(["", screen.heading(game, score)]) }
+    print_lines(["", screen.heading(game, score)])
     ending = play_bridge(edit game, score, edit player)
-    if not score.is_match() { return }
-
     score.add(ending.collapse)
     print_lines(screen.standings(score))
     if ending.has_left {
@@ -144,6 +137,21 @@ fn play(edit games: [Game], take score: Score, edit player: Player) {
   }
 
   Console.print(screen.match_over(score))
+}
+
+fn play(edit games: [Game], edit score: Score, edit player: Player) {
+  proved require score.played == 0, score.bridges == games.size
+
+  // The bridges are played in order, each just as it was dealt.
+  claim before play_bridge(game, so_far, _) {
+    so_far.played < (old games).size and identical(game, (old games)[so_far.played])
+  }
+
+  if score.is_match() {
+    play_match(edit games, edit score, edit player)
+  } else {
+    _ = play_bridge(edit games[0], score, edit player)
+  }
 }
 
 // A collapse shows enough to tell the match's seed from the rest, so there must be too many to try.
@@ -165,17 +173,11 @@ fn main() -> u8 {
   options = cli.read<Options>("paper-bridge") catch e { return cli.report(e) }
   seed = options.seed else Random.below(new_seed_count)
   var dealt = dealer.deal_match(seed, options.bridges, options.ante)
-  score = Score(options.bridges)
+  var score = Score(options.bridges)
   rules = screen.rules(score, options.ante)
   Console.print(rules)
   var player = Player(io.stdin(), rules)
-  play(edit dealt, score, edit player) catch e { return io.report(2, "paper-bridge: {e}") }
-  ante = if options.ante is some(amount) { "--ante {amount} " } else { "" }
-  if options.bridges == 1 {
-    Console.print("To play this bridge again, add {ante}--seed {seed}")
-  } else {
-    Console.print("To play this match again, add --bridges {options.bridges} {ante}--seed {seed}")
-  }
-
+  play(edit dealt, edit score, edit player) catch e { return io.report(2, "paper-bridge: {e}") }
+  Console.print(screen.how_to_replay(score, options.ante, seed))
   0
 }

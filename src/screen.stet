@@ -1,4 +1,5 @@
-// The words that the player reads. Each function returns whole lines.
+// The words that the player reads, apart from the advice that player.stet gives when it doesn't
+// understand a reply. Each function returns whole lines.
 import ./belief { Belief, Listener }
 import ./bridge { Seat, min_load }
 import ./collapse { Collapse, Entry }
@@ -143,6 +144,8 @@ pub fn answers(game: Game, turn: Turn) -> Text {
   line
 }
 
+pub const trading_closed = "  Trading is closed. The trades so far still stand."
+
 pub fn coin_held(game: Game) -> Text { "Coin {game.coins} goes on... and the bridge holds." }
 
 pub fn collapse(game: Game, fall: Collapse) -> List<Text> {
@@ -221,6 +224,15 @@ pub const match_left = "You left the match, so nobody wins it."
 pub fn match_over(score: Score) -> Text {
   rows = score.standings()
   "Match over. {verdict(rows.map(row => row.bettor), rows.map(row => row.total))}"
+}
+
+pub fn how_to_replay(score: Score, ante: Ante?, seed: Int) -> Text {
+  ante_option = if ante is some(amount) { "--ante {amount} " } else { "" }
+  if score.is_match() {
+    "To play this match again, add --bridges {score.bridges} {ante_option}--seed {seed}"
+  } else {
+    "To play this bridge again, add {ante_option}--seed {seed}"
+  }
 }
 
 // Those who tie are named in the order given.
