@@ -20,6 +20,16 @@ fn expect_refused(args: Str, option: Str) {
 // On bridge 7, Ada quotes first and you quote second. It holds 6 coins.
 fn play_seven(input: Str) -> Text { output_of("--seed 7", input) }
 
+const readme: [u8] = embed "../README.md"
+
+test "the example in README.md runs as shown" with scenarios {
+  with_tool(() => {
+    printed = play_seven("p\n9\np\ns\nquit\n").lines()[19..].join("\n")
+    expect readme.contains(`printf 'p\n9\np\ns\nquit\n' | tmp/main --seed 7 | tail -n +20`)
+    expect readme.contains("```\n{printed}\n```")
+  })
+}
+
 test "a seed repeats its game, and a new game says what its seed was" with scenarios {
   with_tool(() => {
     output = output_of("")
